@@ -1,0 +1,1 @@
+# files: legacy/seat_count.py

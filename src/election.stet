@@ -1,0 +1,87 @@
+// An election as it comes in: the council, its parties, and each polling station's result.
+import json { Json }
+import unicode
+import ./fraction { PositiveFraction, Whole }
+
+pub type Name = Text where not it.is_blank(), "can't be blank"
+pub type Votes = Whole
+pub type Seats = Size
+
+// A party's position in the election's list of parties.
+pub type Party = Size
+
+pub data Election { council_seats: Seats, parties: List<Name>, districts: List<District> }
+
+pub Election is Json
+
+pub data District {
+  name: Name,
+  seats: Seats,
+  quota: PositiveFraction? = none,  // takes the place of the rules' formula
+  stations: List<Map<Text, Votes>>,
+}
+
+pub type Mistake =
+  | no_seats
+  | too_many_district_seats
+  | too_many_votes
+  | repeated_name(Text)
+  | unknown_party(district: Text, party: Text)
+
+pub Mistake is Shown {
+  fn text(self) -> LogLine {
+    match self {
+      :no_seats => "the council has no seats"
+      :too_many_district_seats => "the districts have more seats than the council"
+      :too_many_votes => "the votes add up to more than {Int.max_value()}"
+      :repeated_name(name) => "the name {name} is used twice"
+      :unknown_party(district, party) =>
+        "{district} has votes for {party}, which isn't in \"parties\""
+    }
+  }
+}
+
+pub fn Election.parse(source: [u8]) -> Election {
+  election = json.decode_strict<Election>(source)
+  if election.council_seats == 0 { fail Mistake.no_seats }
+  if election.districts.sum(district => i128(district.seats)) > election.council_seats {
+    fail Mistake.too_many_district_seats
+  }
+
+  if election.districts.sum(district => district.votes_cast()) > Int.max_value() {
+    fail Mistake.too_many_votes
+  }
+
+  check_distinct(election.parties)
+  check_distinct(election.districts.map(district => district.name))
+  check_parties_are_listed(election)
+  election
+}
+
+pub fn District.votes_cast(self) -> i128 {
+  var total: i128 = 0
+  for station in @stations {
+    for _, votes in station { total += votes }
+  }
+
+  total
+}
+
+// Names that differ only in case or outer spaces would be confused in a report.
+fn check_distinct(names: [Name]) {
+  var seen = Set<Text>()
+  for name in names {
+    if not seen.add(unicode.name_key(name)) { fail Mistake.repeated_name(name) }
+  }
+}
+
+fn check_parties_are_listed(election: Election) {
+  listed = Set<Text>.of(election.parties)
+  for district in election.districts {
+    for station in district.stations {
+      for party, _ in station {
+        if not listed.has(party) { fail Mistake.unknown_party(district.name, party) }
+      }
+    }
+  }
+}

@@ -1,0 +1,30 @@
+const town: Str = embed "../examples/town.json"
+
+test "an election is read" {
+  election = Election.parse(town)
+  expect election.council_seats == 13 and election.parties == ["Pine", "Birch", "Oak", "Rowan"]
+  expect election.districts.map(district => district.votes_cast()) == [2283, 1966]
+}
+
+test "the districts may have all of the council's seats, but no more" {
+  expect Election.parse(town.replace("13", "11")).council_seats == 11
+  expect Election.parse(town.replace("13", "10")) fails Mistake.too_many_district_seats
+  expect Election.parse(town.replace("13", "0")) fails Mistake.no_seats
+}
+
+test "names have to be distinct and known" {
+  expect Election.parse(town.replace(`"Rowan"]`, `"Rowan", "oak "]`)) fails Mistake.repeated_name(
+    "oak "
+  )
+  expect Election.parse(town.replace("Old Town", "Harbour")) fails Mistake.repeated_name("Harbour")
+  expect Election.parse(town.replace(`"Oak": 231`, `"Ash": 231`)) fails Mistake.unknown_party(
+    "Old Town",
+    "Ash",
+  )
+}
+
+test "votes are whole numbers, given once, whose total fits" {
+  bad = each("-1", "1.5", `1, "Pine": 2`)
+  expect Election.parse(town.replace("610", bad)) fails json.Error { .. }
+  expect Election.parse(town.replace("610", "{Int.max_value()}")) fails Mistake.too_many_votes
+}

@@ -1,0 +1,53 @@
+// Each district's vote totals. The older module adds them up, and both allocations start from them.
+import ./election { District, Election, Name, Party, Seats, Votes }
+import ./fraction { PositiveFraction }
+import ./older { Older }
+
+pub data Totals { council_seats: Seats, parties: List<Name>, districts: List<DistrictTotals> }
+  where districts.sum(district => district.seats) <= council_seats,
+    every district in districts { district.votes.size == parties.size }
+
+pub data DistrictTotals {
+  name: Name,
+  seats: Seats,
+  quota: PositiveFraction? = none,
+  votes: List<Votes>,  // for each party
+}
+
+pub data WrongTotals {}
+
+pub WrongTotals is Shown {
+  fn text(self) -> LogLine { "its totals don't account for the votes that were cast" }
+}
+
+// Takes the older module's totals, as long as no district has lost or gained votes in them.
+pub fn Totals.from_older_module(election: Election) -> Totals {
+  rows = Older.total(election)
+  if rows.size != election.districts.size { fail WrongTotals {} }
+
+  var districts = List<DistrictTotals>()
+  for at, district in election.districts {
+    votes = rows[at]
+    if votes.size != election.parties.size
+        or votes.sum(each => i128(each)) != district.votes_cast() {
+      fail WrongTotals {}
+    }
+
+    districts.push(DistrictTotals {
+      name: district.name,
+      seats: district.seats,
+      quota: district.quota,
+      votes,
+    })
+  }
+
+  Totals { council_seats: election.council_seats, parties: election.parties, districts }
+}
+
+pub fn Totals.votes_for(self, party: Party) -> Votes {
+  require party < @parties.size
+
+  @districts.sum(district => district.votes[party])
+}
+
+pub fn Totals.all_votes(self) -> Votes { @districts.sum(district => district.votes.sum()) }
