@@ -1,0 +1,86 @@
+// The figures with which parties compete for a seat, as exact ratios of any size.
+import big { Nat }
+import ./fraction { Whole }
+
+pub data Figure { top: Nat, bottom: Nat } where not bottom.is_zero()
+
+pub fn natural(number: Whole) -> Nat { Nat.from_u64(u64(number)) }
+
+pub spec fn Figure.exceeds(self, other: Figure) -> Bool {
+  @top.value() * other.bottom.value() > other.top.value() * @bottom.value()
+}
+
+// Returns -1, 0 or 1, as this figure is below, equal to or above the other.
+pub fn Figure.compare(self, other: Figure) -> Int {
+  claim (result > 0) == @exceeds(other) and (result < 0) == other.exceeds(self)
+
+  @top.mul(other.bottom).compare(other.top.mul(@bottom))
+}
+
+// Being highest depends only on the figures, and not on where they stand in the list.
+pub spec fn is_highest(figure: Figure?, figures: [Figure?]) -> Bool {
+  figure is some(own)
+    and every other in figures { not (other is some(rival) and rival.exceeds(own)) }
+}
+
+// Returns the position of every figure that no other exceeds. A none is a party with no claim.
+pub fn highest(figures: [Figure?]) -> List<Size> {
+  claim every at in result { at < figures.size }
+  claim every at, figure in figures { result.has(at) == is_highest(figure, figures) }
+
+  best = maximum(figures) else return []
+  var positions = List<Size>()
+  for at, figure in figures {
+    invariant every done in positions { done < at }
+    invariant every done in 0..at { positions.has(done) == is_highest(figures[done], figures) }
+
+    own = figure else continue
+    if own.compare(best) >= 0 {
+      proof stays_highest(best, own, figures)
+      positions.push(at)
+    }
+  }
+
+  positions
+}
+
+fn maximum(figures: [Figure?]) -> Figure? {
+  claim if result is none {
+    every figure in figures { figure is none }
+  }
+
+  claim if result is not none { figures.has(result) and is_highest(result, figures) }
+
+  var best: Figure? = none
+  for at, figure in figures {
+    invariant if best is none {
+      every done in figures[..at] { done is none }
+    }
+
+    invariant if best is not none { figures.has(best) and is_highest(best, figures[..at]) }
+
+    own = figure else continue
+    if best is some(leader) {
+      if own.compare(leader) <= 0 { continue }
+      proof stays_highest(leader, own, figures[..at])
+    }
+
+    best = own
+  }
+
+  best
+}
+
+proof fn stays_highest(leader: Figure, other: Figure, figures: [Figure?]) {
+  require is_highest(leader, figures), not leader.exceeds(other)
+  claim is_highest(other, figures)
+
+  prove every figure in figures { not (figure is some(rival) and rival.exceeds(other)) } by {
+    if figure is some(rival) { order_is_transitive(rival, leader, other) }
+  }
+}
+
+proof fn order_is_transitive(a: Figure, b: Figure, c: Figure) {
+  require not a.exceeds(b), not b.exceeds(c)
+  claim not a.exceeds(c)
+}
