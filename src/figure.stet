@@ -27,6 +27,7 @@ pub spec fn is_highest(figure: Figure?, figures: [Figure?]) -> Bool {
 pub fn highest(figures: [Figure?]) -> List<Size> {
   claim every at in result { at < figures.size }
   claim every at, figure in figures { result.has(at) == is_highest(figure, figures) }
+  claim result.is_empty() == every figure in figures { figure is none }
 
   best = maximum(figures) else return []
   var positions = List<Size>()
