@@ -1,5 +1,8 @@
+import random
 import ./fraction { Fraction }
-import ./samples { estonia, totals_of }
+import ./model { Outcome }
+import ./round { Waiting }
+import ./samples { Small, estonia, totals_of }
 
 fn winners(round: Round) -> List<Party> { round.awards.map(award => award.winner.party) }
 
@@ -54,4 +57,86 @@ test "one vote in the largest possible election decides a seat" {
   half = Int.max_value() / 2
   expect winners(allocate(estonia(), totals_of(1, [(1, [half, half + 1])])).compensation) == [1]
   expect allocate(estonia(), totals_of(1, [(1, [half, half])])).seats_waiting() == 1
+}
+
+fn outcome_of(round: Round) -> Outcome {
+  Outcome {
+    won: round.awards.map(award => (Int(award.rank), award.winner.party)).sorted(),
+    tied: round.waiting?.leaders.map(leader => leader.party) else [],
+    tied_seats: round.seats_waiting(),
+  }
+}
+
+// Returns each party's district seats, for every way in which the districts' ties could be decided.
+fn possible_holdings(districts: [Outcome], party_count: Size) -> List<List<Int>> {
+  var holdings: List<List<Int>> = [List.filled(party_count, 0)]
+  for outcome in districts {
+    var next = List<List<Int>>()
+    for chosen in 0..(1 << outcome.tied.size) {
+      if u64(chosen).count_ones() != outcome.tied_seats { continue }
+      for before in holdings {
+        var held = copy before
+        for (_, party) in outcome.won { held[party] += 1 }
+        for bit, party in outcome.tied { held[party] += (chosen >> bit) & 1 }
+        next.push(held)
+      }
+    }
+
+    holdings = next
+  }
+
+  holdings
+}
+
+test "every award matches the model's, however the district ties are decided" (small: Small) {
+  (rules, totals) = (small.rules(), small.totals())
+  districts = List.filled_by(totals.districts.size, at => model.district(rules, totals, at))
+  holdings = possible_holdings(districts, totals.parties.size)
+  allocation = allocate(rules, totals) catch _ {
+    expect holdings[0].sum() < totals.council_seats
+    expect model.compensation(rules, totals, holdings[0])
+      == Outcome { won: [], tied: [], tied_seats: 0 }
+    return
+  }
+
+  expect allocation.districts.map(round => outcome_of(round)) == districts
+  found = outcome_of(allocation.compensation)
+  for held in holdings {
+    expected = model.compensation(rules, totals, held)
+    if allocation.compensation.waiting is some(Waiting { cause: :earlier_tie, .. }) {
+      expect holdings.size > 1 and expected.won.first_items(found.won.size) == found.won
+    } else {
+      expect found == expected
+    }
+  }
+}
+
+// Lists what a round gives to each party by name, in an order that doesn't depend on the input's.
+fn by_name(round: Round, totals: Totals) -> (List<(Int, Text)>, List<Text>, Int) {
+  outcome = outcome_of(round)
+  won = outcome.won.map(((rank, party)) => (rank, "{totals.parties[party]}"))
+  (won.sorted(), outcome.tied.map(party => "{totals.parties[party]}").sorted(), outcome.tied_seats)
+}
+
+test "the order of the parties and the districts changes nothing" (small: Small, seed: Int) {
+  (rules, totals) = (small.rules(), small.totals())
+  var order: List<Party> = [0, 1, 2, 3], rng = random.new(seed)
+  rng.shuffle(edit order)
+  shuffled = Totals {
+    council_seats: totals.council_seats,
+    parties: order.map(party => totals.parties[party]),
+    districts: totals.districts.reversed().map(district => {
+      DistrictTotals { ..district, votes: order.map(party => district.votes[party]) }
+    }),
+  }
+
+  first = allocate(rules, totals) catch _ {
+    expect allocate(rules, shuffled) fails NobodyQualifies {}
+    return
+  }
+
+  second = allocate(rules, shuffled)
+  expect by_name(first.compensation, totals) == by_name(second.compensation, shuffled)
+  expect first.districts.map(round => by_name(round, totals))
+    == second.districts.reversed().map(round => by_name(round, shuffled))
 }

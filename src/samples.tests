@@ -1,6 +1,7 @@
 // Rules and totals that several modules' tests use.
 import ./election { Seats, Votes }
-import ./election_rules { Rules }
+import ./election_rules { Divisors, QuotaFormula, Rules, Thresholds }
+import ./fraction { Fraction }
 import ./totals { DistrictTotals, Totals }
 
 const estonia_json: Str = embed "../examples/estonia.json"
@@ -16,4 +17,49 @@ pub fn totals_of(council_seats: Seats, districts: [(Seats, List<Votes>)]) -> Tot
       DistrictTotals { name: "District {at + 1}", seats: districts[at].0, votes: districts[at].1 }
     }),
   }
+}
+
+// An election for tests to generate. Its numbers are so small that ties are common.
+pub data Small {
+  districts: [(Few, [Handful; 4]); 2],
+  extra_seats: Few,
+  threshold_tenths: (Few, Few),
+  quota: QuotaFormula,
+  remainder_quarters: OneToFour,
+  first_divisor_fifths: OneToFour,
+  step_halves: OneToFour,
+  power: Power,
+}
+
+pub type Few = Int where 0 <= it <= 4
+pub type OneToFour = Int where 1 <= it <= 4
+pub type Handful = Int where 0 <= it <= 12
+
+pub table Power | top: Int | bottom: Int {
+  plain         | 1        | 1
+  root          | 1        | 2
+  estonian      | 9        | 10
+}
+
+pub fn Small.rules(self) -> Rules {
+  Rules {
+    thresholds: Thresholds {
+      district: Fraction.reduced(@threshold_tenths.0, 10),
+      compensation: Fraction.reduced(@threshold_tenths.1, 10),
+    },
+    quota: @quota,
+    remainder: Fraction.reduced(@remainder_quarters, 4),
+    divisors: Divisors {
+      first: [Fraction.reduced(@first_divisor_fifths, 5), Fraction.whole(1)],
+      step: Fraction.reduced(@step_halves, 2),
+      power: Fraction { top: @power.top, bottom: @power.bottom },
+    },
+  }
+}
+
+pub fn Small.totals(self) -> Totals {
+  totals_of(
+    @districts.sum(district => district.0) + @extra_seats,
+    @districts.map(((seats, votes)) => (Seats(seats), votes.map(each => Votes(each)))),
+  )
 }

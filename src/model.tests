@@ -1,0 +1,90 @@
+// A slow, plain allocation, written from the rules' words. It lists every bid that a party could
+// make, and counts the bids above each one. It shares no arithmetic with the program.
+import ./election { Party }
+import ./election_rules { Rules }
+import ./fraction { Fraction }
+import ./totals { Totals }
+
+pub data Bid { party: Party, top: i128, bottom: i128 }
+
+// `won` has each winner with the number of bids above its own, sorted by that and then by party.
+pub data Outcome { won: List<(Int, Party)>, tied: List<Party>, tied_seats: Int }
+
+fn contest(bids: [Bid], seats: Int) -> Outcome {
+  var outcome = Outcome { won: [], tied: [], tied_seats: 0 }
+  for bid in bids {
+    above = bids.count(other => other.top * bid.bottom > bid.top * other.bottom)
+    level = bids.count(other => other.top * bid.bottom == bid.top * other.bottom)
+    if above + level <= seats {
+      outcome.won.push((above, bid.party))
+    } else if above < seats {
+      outcome.tied.push(bid.party)
+      outcome.tied_seats = seats - above
+    }
+  }
+
+  outcome.won.sort()
+  outcome
+}
+
+fn national(totals: Totals, party: Party) -> Int { totals.districts.sum(each => each.votes[party]) }
+
+pub fn takes_part(totals: Totals, party: Party, threshold: Fraction) -> Bool {
+  cast = totals.districts.sum(each => each.votes.sum())
+  votes = national(totals, party)
+  votes > 0 and votes * threshold.bottom >= cast * threshold.top
+}
+
+pub fn district(rules: Rules, totals: Totals, at: Size) -> Outcome {
+  here = totals.districts[at]
+  cast = here.votes.sum()
+  (quota_top, quota_bottom) = match rules.quota {
+    :hare => (cast, Int(here.seats))
+    :hagenbach_bischoff => (cast, here.seats + 1)
+    :droop => (cast / (here.seats + 1) + 1, 1)
+  }
+
+  var bids = List<Bid>()
+  for party, votes in here.votes {
+    if votes == 0 or not takes_part(totals, party, rules.thresholds.district) { continue }
+    for held in 0..here.seats {
+      left = votes * quota_bottom - held * quota_top
+      if left * rules.remainder.bottom >= quota_top * rules.remainder.top {
+        bids.push(Bid { party, top: left, bottom: 1 })
+      }
+    }
+  }
+
+  contest(bids, here.seats)
+}
+
+// `held` is each party's district seats, after any ties have been decided.
+pub fn compensation(rules: Rules, totals: Totals, held: [Int]) -> Outcome {
+  seats = totals.council_seats - held.sum()
+  var divisors: List<Fraction> = rules.divisors.first.map(divisor => Fraction { ..divisor })
+  while divisors.size < totals.council_seats {
+    last = divisors[divisors.size - 1]
+    step = rules.divisors.step
+    divisors.push(
+      Fraction.reduced(last.top * step.bottom + step.top * last.bottom, last.bottom * step.bottom)
+    )
+  }
+
+  power = rules.divisors.power
+  var bids = List<Bid>()
+  for party, skipped in held {
+    if not takes_part(totals, party, rules.thresholds.compensation) { continue }
+    for divisor in divisors[skipped..skipped + seats] {
+      top = raised(national(totals, party), power.bottom) * raised(divisor.bottom, power.top)
+      bids.push(Bid { party, top, bottom: raised(divisor.top, power.top) })
+    }
+  }
+
+  contest(bids, seats)
+}
+
+fn raised(base: Int, exponent: Int) -> i128 {
+  var product: i128 = 1
+  for _ in 0..exponent { product *= base }
+  product
+}
