@@ -3,7 +3,7 @@ import json { Json }
 import unicode
 import ./fraction { PositiveFraction, Whole }
 
-pub type Name = Text where not it.is_blank(), "can't be blank"
+pub type Name = Text where is_printable(it), "can't be blank, or have control characters"
 pub type Votes = Whole
 pub type Seats = Size
 
@@ -65,6 +65,10 @@ pub fn District.votes_cast(self) -> i128 {
   }
 
   total
+}
+
+pub fn is_printable(name: Str) -> Bool {
+  not name.is_blank() and not name.char_list().any(char => char.is_unsafe_to_print())
 }
 
 // Names that differ only in case or outer spaces would be confused in a report.

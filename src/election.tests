@@ -28,3 +28,11 @@ test "votes are whole numbers, given once, whose total fits" {
   expect Election.parse(town.replace("610", bad)) fails json.Error { .. }
   expect Election.parse(town.replace("610", "{Int.max_value()}")) fails Mistake.too_many_votes
 }
+
+test "a name that could hide or forge a line of a report is refused" {
+  bad = each(" ", `a\nb`, `\u001b[2J`)
+  expect Election.parse(town.replace("Harbour", bad)) fails json.Error {
+    path: "districts[0].name",
+    ..,
+  }
+}

@@ -1,10 +1,14 @@
 // The figures with which parties compete for a seat, as exact ratios of any size.
 import big { Nat }
-import ./fraction { Whole }
+import ./fraction { Fraction, Whole }
 
 pub data Figure { top: Nat, bottom: Nat } where not bottom.is_zero()
 
 pub fn natural(number: Whole) -> Nat { Nat.from_u64(u64(number)) }
+
+pub fn Figure.of(fraction: Fraction) -> Figure {
+  Figure { top: natural(fraction.top), bottom: natural(fraction.bottom) }
+}
 
 pub spec fn Figure.exceeds(self, other: Figure) -> Bool {
   @top.value() * other.bottom.value() > other.top.value() * @bottom.value()
@@ -15,6 +19,26 @@ pub fn Figure.compare(self, other: Figure) -> Int {
   claim (result > 0) == @exceeds(other) and (result < 0) == other.exceeds(self)
 
   @top.mul(other.bottom).compare(other.top.mul(@bottom))
+}
+
+// Writes a short decimal if one is exact, and otherwise a fraction in parentheses.
+pub Figure is Shown {
+  fn text(self) -> Text {
+    for places in 0..=6 {
+      scaled = divide(@top.mul(natural(10.pow(places))), @bottom)
+      if not scaled.remainder.is_zero() { continue }
+      digits = "{scaled.quotient}".pad_start(places + 1, '0')
+      point = digits.size - places
+      return if places == 0 { digits } else { "{digits[..point]}.{digits[point..]}" }
+    }
+
+    common = @top.gcd(@bottom)
+    "({divide(@top, common).quotient}/{divide(@bottom, common).quotient})"
+  }
+}
+
+fn divide(number: Nat, divisor: Nat) -> big.NatDivision {
+  number.div_rem(divisor) else panic("a figure's bottom isn't 0, and so nor is a factor of it")
 }
 
 // Being highest depends only on the figures, and not on where they stand in the list.

@@ -20,6 +20,18 @@ pub fn Method.figure(self, votes: Votes, held: Seats) -> Figure? {
   }
 }
 
+// Spells out the sum behind a figure, so that a reader can check it.
+pub fn Method.formula(self, votes: Votes, held: Seats) -> Text {
+  match self {
+    :quotas(quota, _) => "{votes} / {Figure.of(quota)} - {held}"
+    :no_quota => "no quota"
+    :divisors(divisors) => {
+      power = if divisors.power == Fraction.whole(1) { "" } else { "^{Figure.of(divisors.power)}" }
+      "{votes} / {divisor(divisors, held)}{power}"
+    }
+  }
+}
+
 pub fn quota_for(formula: QuotaFormula, votes: Votes, seats: Seats) -> PositiveFraction {
   require votes > 0, seats > 0
 
@@ -46,7 +58,7 @@ fn quotas_left(
   used = natural(held).mul(natural(quota.top))
   top = try natural(votes).mul(natural(quota.bottom)).checked_sub(used)
   figure = Figure { top, bottom: natural(quota.top) }
-  if figure.compare(as_figure(remainder)) < 0 { none } else { figure }
+  if figure.compare(Figure.of(remainder)) < 0 { none } else { figure }
 }
 
 // The figure is votes / divisor^(p/q), which is seldom a ratio. So this returns its qth power,
@@ -59,17 +71,13 @@ pub fn quotient(votes: Votes, held: Seats, divisors: Divisors) -> Figure {
 
 // Returns the next divisor of a party that holds this many seats, before it's raised to the power.
 fn divisor(divisors: Divisors, held: Seats) -> Figure {
-  if held < divisors.first.size { return as_figure(divisors.first[held]) }
+  if held < divisors.first.size { return Figure.of(divisors.first[held]) }
 
-  last = as_figure(divisors.first[divisors.first.size - 1])
-  step = as_figure(divisors.step)
+  last = Figure.of(divisors.first[divisors.first.size - 1])
+  step = Figure.of(divisors.step)
   steps = natural(held - divisors.first.size + 1)
   Figure {
     top: last.top.mul(step.bottom).add(steps.mul(step.top).mul(last.bottom)),
     bottom: last.bottom.mul(step.bottom),
   }
-}
-
-fn as_figure(fraction: Fraction) -> Figure {
-  Figure { top: natural(fraction.top), bottom: natural(fraction.bottom) }
 }

@@ -14,7 +14,7 @@ pub fn totals_of(council_seats: Seats, districts: [(Seats, List<Votes>)]) -> Tot
     council_seats,
     parties: List.filled_by(districts[0].1.size, party => "{Char(u8(65 + party))}"),
     districts: List.filled_by(districts.size, at => {
-      DistrictTotals { name: "District {at + 1}", seats: districts[at].0, votes: districts[at].1 }
+      DistrictTotals { name: "{at + 1}", seats: districts[at].0, votes: districts[at].1 }
     }),
   }
 }
