@@ -7,7 +7,8 @@ import ./allocation { NobodyQualifies, allocate }
 import ./allocation_report
 import ./election { Election }
 import ./election_rules { Rules }
-import ./totals { Totals, WrongTotals }
+import ./older { BadAnswer }
+import ./totals { Totals }
 
 // Checks the step that turns vote totals into council seats.
 type Command =
@@ -56,7 +57,7 @@ fn main() -> u8 {
       io.Error(error) => report_error(2, "{error}")
       BadFile(bad) => report_error(2, bad.message)
       NobodyQualifies(refusal) => report_error(2, "{refusal}")
-      WrongTotals(wrong) => report_error(3, "the older module failed: {wrong}")
+      BadAnswer(wrong) => report_error(3, "the older module failed: {wrong}")
       glue.LibraryError(error) => report_error(3, "the older module failed: {error.message}")
     }
   }

@@ -1,7 +1,7 @@
 // Each district's vote totals. The older module adds them up, and both allocations start from them.
 import ./election { District, Election, Name, Party, Seats, Votes }
 import ./fraction { PositiveFraction }
-import ./older { Older }
+import ./older { BadAnswer, Older }
 
 pub data Totals { council_seats: Seats, parties: List<Name>, districts: List<DistrictTotals> }
   where districts.sum(district => district.seats) <= council_seats,
@@ -14,23 +14,17 @@ pub data DistrictTotals {
   votes: List<Votes>,  // for each party
 }
 
-pub data WrongTotals {}
-
-pub WrongTotals is Shown {
-  fn text(self) -> LogLine { "its totals don't account for the votes that were cast" }
-}
-
 // Takes the older module's totals, as long as no district has lost or gained votes in them.
 pub fn Totals.from_older_module(election: Election) -> Totals {
   rows = Older.total(election)
-  if rows.size != election.districts.size { fail WrongTotals {} }
+  if rows.size != election.districts.size { fail BadAnswer.wrong_totals }
 
   var districts = List<DistrictTotals>()
   for at, district in election.districts {
     votes = rows[at]
     if votes.size != election.parties.size
         or votes.sum(each => i128(each)) != district.votes_cast() {
-      fail WrongTotals {}
+      fail BadAnswer.wrong_totals
     }
 
     districts.push(DistrictTotals {

@@ -25,5 +25,5 @@ test "totals that lose a district, a party or a vote are refused" {
   }
 
   Older.total.answer_next(rows)
-  expect Totals.from_older_module(Election.parse(town)) fails WrongTotals {}
+  expect Totals.from_older_module(Election.parse(town)) fails BadAnswer.wrong_totals
 }
