@@ -5,6 +5,7 @@ import io
 import system
 import ./allocation { NobodyQualifies, allocate }
 import ./allocation_report
+import ./audit { Audit }
 import ./election { Election }
 import ./election_rules { Rules }
 import ./older { BadAnswer }
@@ -13,6 +14,7 @@ import ./totals { Totals }
 // Checks the step that turns vote totals into council seats.
 type Command =
   | allocate(rules: cli.File, election: cli.File)  // award the seats exactly
+  | compare(rules: cli.File, election: cli.File)   // check the older module's awards
 
 Command is cli.Cli
 
@@ -40,9 +42,15 @@ fn allocate_seats(rules: Rules, totals: Totals) -> Report {
   }
 }
 
+fn compare(rules: Rules, totals: Totals) -> Report {
+  audit = Audit.of(rules, totals)
+  Report { text: audit.report(), needs_attention: audit.verdict() != :agrees }
+}
+
 fn run(command: Command) -> Report {
   match command {
     :allocate(rules, election) => allocate_seats(read_rules(rules), read_totals(election))
+    :compare(rules, election) => compare(read_rules(rules), read_totals(election))
   }
 }
 

@@ -46,3 +46,22 @@ test "input that can't be used is refused, with the reason" with scenarios {
       == refusal("seats remain for compensation, but no party with votes reaches the threshold")
   })
 }
+
+test "compare exits with 0 if every award agrees, and with 1 if not" with scenarios {
+  with_tool(() => {
+    expect run_command("compare rules town")
+      == CommandResult { stdout: "Every award agrees, for 13 seats.\n" }
+
+    tied = run_command("compare rules tie")
+    expect tied.exit_code == 1 and tied.stdout.contains("older:  B (float 5)")
+  })
+}
+
+test "a failure of the older module exits with 3" with scenarios {
+  with_tool(() => {
+    write_file("steep", estonia.replace("0.9", "1000"))
+    failed = run_command("compare steep town")
+    expect failed.exit_code == 3
+      and failed.stderr.starts_with("seat-audit: the older module failed: ")
+  })
+}

@@ -25,3 +25,6 @@ diff "$tests/town-seats.txt" out
 
 expect_exit 2 allocate "$examples/estonia.json" missing
 expect_text err 'no such file or folder'
+
+expect_exit 1 compare "$examples/estonia.json" "$examples/lost-seat.json"
+expect_text out 'The first award that differs is seat 7 in district Parish.'

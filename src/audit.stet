@@ -1,0 +1,99 @@
+// One election, allocated both ways, and a report of how the two compare.
+import ./allocation { Allocation, allocate }
+import ./allocation_report { entrant_list, seat_count }
+import ./comparison { Difference, first_difference }
+import ./election_rules { Rules }
+import ./older { OlderAllocation, OlderAward }
+import ./round { Round }
+import ./totals { Totals }
+
+pub type Audit {
+  totals: Totals,
+  exact: Allocation,
+  older: OlderAllocation,
+  difference: Difference?,
+}
+
+pub table Verdict | description: Str {
+  agrees          | "every award agrees"
+  other_seats     | "the parties end up with different seats"
+  same_seats      | "the awards differ, but the seats come out the same"
+  settled_tie     | "the older module settles an exact tie"
+}
+
+pub fn Audit.of(rules: Rules, totals: Totals) -> Audit {
+  exact = allocate(rules, totals)
+  older = OlderAllocation.of(rules, totals)
+  difference = first_difference(exact, older)
+  Audit { totals, exact, older, difference }
+}
+
+pub fn Audit.verdict(self) -> Verdict {
+  claim (result == :agrees) == (@difference is none)
+
+  difference = @difference else return :agrees
+  round = @exact_round(difference)
+  if difference.seat == round.awards.size
+      and @older_awards(difference).get(difference.seat) is some(given)
+      and round.is_tied(given.party) {
+    return :settled_tie
+  }
+
+  if @changed_seats().is_empty() { :same_seats } else { :other_seats }
+}
+
+pub fn Audit.report(self) -> Text {
+  difference =
+    @difference else return "Every award agrees, for {seat_count(@totals.council_seats)}.\n"
+  place = if difference.district is some(at) {
+    "district {@totals.districts[at].name}"
+  } else {
+    "compensation"
+  }
+
+  var text = "The first award that differs is seat {difference.seat + 1} in {place}.\n"
+  text.add("  older:  {@older_line(difference)}\n")
+  text.add("  exact:  {@exact_line(difference)}\n")
+  text.add("  effect: {@verdict().description}\n")
+  for line in @changed_seats() { text.add("    {line}\n") }
+  text
+}
+
+fn Audit.exact_round(self, difference: Difference) -> read Round {
+  if difference.district is some(at) { @exact.districts[at] } else { @exact.compensation }
+}
+
+fn Audit.older_awards(self, difference: Difference) -> [OlderAward] {
+  if difference.district is some(at) { @older.districts[at] } else { @older.compensation }
+}
+
+fn Audit.older_line(self, difference: Difference) -> Text {
+  given = @older_awards(difference).get(difference.seat) else return "no award"
+  "{@totals.parties[given.party]} (float {given.figure})"
+}
+
+fn Audit.exact_line(self, difference: Difference) -> Text {
+  round = @exact_round(difference)
+  if round.awards.get(difference.seat) is some(due) {
+    // Of the parties that win together here, leave out those that the older module has served.
+    served = @older_awards(difference)[due.rank..difference.seat].map(award => award.party)
+    unserved =
+      round.awards.filter(award => award.rank == due.rank and not served.has(award.winner.party))
+    return entrant_list(unserved.map(award => award.winner), round, @totals)
+  }
+
+  waiting = round.waiting else return "no award"
+  "a tie for {seat_count(waiting.seats)} between {entrant_list(waiting.leaders, round, @totals)}"
+}
+
+// Returns a line for each party whose seats in the whole council differ.
+fn Audit.changed_seats(self) -> List<Text> {
+  var lines = List<Text>()
+  for party, name in @totals.parties {
+    older = @older.seats_won(party)
+    exact = @exact.district_seats_won(party) + @exact.compensation.seats_won(party)
+    if older != exact { lines.push("{name}: older {older}, exact {exact}") }
+  }
+
+  lines
+}

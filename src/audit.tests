@@ -1,0 +1,49 @@
+import ./fraction { Fraction }
+import ./older { Older }
+import ./samples { estonia, totals_of }
+
+test "a remainder of exactly three quarters is lost to rounding" {
+  audit = Audit.of(estonia(), totals_of(7, [(7, [506, 1000, 518])]))
+  expect audit.verdict() == :other_seats
+  expect audit.report() == """
+    The first award that differs is seat 7 in district 1.
+      older:  no award
+      exact:  A (506 / (2024/7) - 1)
+      effect: the parties end up with different seats
+        A: older 1, exact 2
+        B: older 4, exact 3
+
+    """
+}
+
+test "a seat that's lost in a district may come back as compensation" {
+  expect Audit.of(estonia(), totals_of(8, [(7, [506, 1000, 518])])).verdict() == :same_seats
+}
+
+test "a party exactly on the threshold is lost to rounding" {
+  var rules = estonia()
+  rules.thresholds.compensation = Fraction { top: 7, bottom: 100 }
+  audit = Audit.of(rules, totals_of(30, [(0, [93, 7])]))
+  expect audit.verdict() == :other_seats
+  expect audit.report().contains("seat 18 in compensation.\n  older:  A (float 6.89")
+  expect audit.report().contains("exact:  B (7 / 1^0.9)\n")
+}
+
+test "a tie that the older module settles is a difference" {
+  expect Audit.of(estonia(), totals_of(1, [(0, [5, 5])])).report() == """
+    The first award that differs is seat 1 in compensation.
+      older:  A (float 5)
+      exact:  a tie for 1 seat between A (5 / 1^0.9), B (5 / 1^0.9)
+      effect: the older module settles an exact tie
+        A: older 1, exact 0
+
+    """
+}
+
+test "of parties that win together, only those still due a seat are named" {
+  first = OlderAward { party: 0, figure: 5.0 }
+  Older.allocate.answer_next(OlderAllocation { districts: [[]], compensation: [first, first] })
+  expect Audit.of(estonia(), totals_of(2, [(0, [5, 5])]))
+    .report()
+    .contains("exact:  B (5 / 1^0.9)\n")
+}
