@@ -2,35 +2,48 @@
 import cli
 import glue
 import io
+import json
 import system
 import ./allocation { NobodyQualifies, allocate }
 import ./allocation_report
 import ./audit { Audit }
 import ./election { Election }
 import ./election_rules { Rules }
+import ./fraction { Positive }
+import ./invention { CouncilSize, Scale, invent }
 import ./older { BadAnswer }
+import ./survey { Survey }
 import ./totals { Totals }
 
 // Checks the step that turns vote totals into council seats.
 type Command =
   | allocate(rules: cli.File, election: cli.File)  // award the seats exactly
   | compare(rules: cli.File, election: cli.File)   // check the older module's awards
+  | invent(rules: cli.File, InventOptions)         // compare them on invented elections
 
 Command is cli.Cli
+
+data InventOptions {
+  count: Positive = 1000,     // how many elections
+  seed: Int = 1,              // chooses the elections
+  seats: CouncilSize = 31,    // the largest council
+  votes: Positive = 100_000,  // about the most votes in an election
+  show: Positive?,            // print this election as JSON, and compare nothing
+}
 
 // A report needs attention if it has a tie or a difference in it.
 data Report { text: Text, needs_attention: Bool }
 
-data BadFile { message: Text }
+data BadInput { message: Text }
 
 fn read_rules(file: cli.File) -> Rules {
   source = io.read(file.path())
-  Rules.parse(source) catch e { fail BadFile { message: "{file}: {e}" } }
+  Rules.parse(source) catch e { fail BadInput { message: "{file}: {e}" } }
 }
 
 fn read_totals(file: cli.File) -> Totals {
   source = io.read(file.path())
-  election = Election.parse(source) catch e { fail BadFile { message: "{file}: {e}" } }
+  election = Election.parse(source) catch e { fail BadInput { message: "{file}: {e}" } }
   Totals.from_older_module(election)
 }
 
@@ -47,10 +60,36 @@ fn compare(rules: Rules, totals: Totals) -> Report {
   Report { text: audit.report(), needs_attention: audit.verdict() != :agrees }
 }
 
+fn show(election: Election) -> Report {
+  Report { text: "{json.pretty(json.encode(election))}\n", needs_attention: false }
+}
+
+// A survey that compared nothing mustn't look like one that found nothing.
+fn summarize(survey: Survey) -> Report {
+  if not survey.has_compared_any() {
+    fail BadInput { message: "these rules and options give no election that can be compared" }
+  }
+
+  Report { text: survey.report(), needs_attention: survey.has_difference() }
+}
+
+fn survey_invented(rules: Rules, options: InventOptions) -> Report {
+  scale = Scale { seats: options.seats, votes: options.votes }
+  if options.show is some(number) { return show(invent(scale, options.seed, number)) }
+
+  var survey = Survey.new()
+  for number in 1..=options.count {
+    survey.add(rules, invent(scale, options.seed, number), "invented from seed {options.seed}")
+  }
+
+  summarize(survey)
+}
+
 fn run(command: Command) -> Report {
   match command {
     :allocate(rules, election) => allocate_seats(read_rules(rules), read_totals(election))
     :compare(rules, election) => compare(read_rules(rules), read_totals(election))
+    :invent(rules, options) => survey_invented(read_rules(rules), options)
   }
 }
 
@@ -63,7 +102,7 @@ fn main() -> u8 {
   report = run(command) catch e {
     return match e {
       io.Error(error) => report_error(2, "{error}")
-      BadFile(bad) => report_error(2, bad.message)
+      BadInput(bad) => report_error(2, bad.message)
       NobodyQualifies(refusal) => report_error(2, "{refusal}")
       BadAnswer(wrong) => report_error(3, "the older module failed: {wrong}")
       glue.LibraryError(error) => report_error(3, "the older module failed: {error.message}")

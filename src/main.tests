@@ -65,3 +65,29 @@ test "a failure of the older module exits with 3" with scenarios {
       and failed.stderr.starts_with("seat-audit: the older module failed: ")
   })
 }
+
+// Checks that the first election which a survey reports differs in the same way on its own.
+fn expect_repeatable(command: Str) {
+  survey = run_command(command)
+  expect survey.exit_code == 1
+  example = survey.stdout.split_text("\nElection ").get(1) else panic("there should be an example")
+  write_file("shown", run_command("{command} --show {example.cut(':').0}").stdout)
+  expect run_command("compare rules shown")
+    == CommandResult { exit_code: 1, stdout: example.cut('\n').1 else "" }
+}
+
+test "an invented election that differs can be shown, and compared again" with scenarios {
+  with_tool(() => expect_repeatable("invent rules --count 50 --votes 500 --seed 7"))
+}
+
+test "invent exits with 0 only if it compared some elections, and all agreed" with scenarios {
+  with_tool(() => {
+    agreed = run_command("invent rules --count 20 --votes 1000000000")
+    expect agreed.exit_code == 0
+      and agreed.stdout.starts_with("20  elections\n20  every award agrees\n")
+
+    write_file("strict", estonia.replace("5%", "100%"))
+    expect run_command("invent strict --count 20 --votes 1000000000")
+      == refusal("these rules and options give no election that can be compared")
+  })
+}
