@@ -8,6 +8,8 @@ import ./fraction { Positive, Whole }
 // The first party has `votes`, and the second has the rest of `total`.
 pub data Split { votes: Whole, total: Positive } where votes <= total
 
+pub fn Split.pair(self) -> List<Whole> { [@votes, @total - @votes] }
+
 // Returns the splits of this total that are just short of the boundary, on it and just past it, as
 // far as they exist. Each has one more vote than the one before.
 pub fn around(total: Positive, side: fn(Split) -> Int) -> List<Split> {
