@@ -111,12 +111,12 @@ pub fn Boundary.elections(self, rules: Rules, total: Positive) -> List<Totals> {
       wasted = wasted_votes(rules, seats, held, splits[splits.size - 1])
       splits.map(split => {
         rival = split.total - split.votes - wasted.sum()
-        one_district(seats, seats, [split.votes, rival] + wasted)
+        one_district(seats, seats, [split.votes, rival] + copy wasted)
       })
     }
     :last_district_seat(seats) => {
       others = List<Votes>.filled(seats - 1, total / 2)
-      splits.map(split => one_district(seats, seats, split.pair() + others))
+      splits.map(split => one_district(seats, seats, split.pair() + copy others))
     }
 
     // Each party's earlier divisors beat the two that are level, so those contest the last seat.

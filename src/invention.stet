@@ -6,7 +6,7 @@ import ./fraction { Positive }
 // The largest council to make, and about the most votes.
 pub data Scale { seats: CouncilSize, votes: Positive }
 
-pub type CouncilSize = Seats where it >= 1
+pub type CouncilSize = Int where 1 <= it <= Size.max_items()
 
 pub fn invent(scale: Scale, seed: Int, number: Positive) -> Election {
   var rng = random.stream(seed, number)

@@ -11,6 +11,7 @@ import ./election { Election }
 import ./election_rules { Rules }
 import ./fraction { Positive }
 import ./invention { CouncilSize, Scale, invent }
+import ./near_ties
 import ./older { BadAnswer }
 import ./survey { Survey }
 import ./totals { Totals }
@@ -18,8 +19,9 @@ import ./totals { Totals }
 // Checks the step that turns vote totals into council seats.
 type Command =
   | allocate(rules: cli.File, election: cli.File)  // award the seats exactly
-  | compare(rules: cli.File, election: cli.File)   // check the older module's awards
-  | invent(rules: cli.File, InventOptions)         // compare them on invented elections
+  | compare(rules: cli.File, election: cli.File)  // check the older module's awards
+  | invent(rules: cli.File, InventOptions)  // compare them on invented elections
+  | near_ties(rules: cli.File, NearTieOptions)  // compare them on totals that are built to be close
 
 Command is cli.Cli
 
@@ -28,6 +30,12 @@ data InventOptions {
   seed: Int = 1,              // chooses the elections
   seats: CouncilSize = 31,    // the largest council
   votes: Positive = 100_000,  // about the most votes in an election
+  show: Positive?,            // print this election as JSON, and compare nothing
+}
+
+data NearTieOptions {
+  seats: CouncilSize = 31,    // the largest council
+  votes: Positive = 100_000,  // the most votes in an election
   show: Positive?,            // print this election as JSON, and compare nothing
 }
 
@@ -85,11 +93,31 @@ fn survey_invented(rules: Rules, options: InventOptions) -> Report {
   summarize(survey)
 }
 
+fn survey_near_ties(rules: Rules, options: NearTieOptions) -> Report {
+  built = near_ties.build(rules, Scale { seats: options.seats, votes: options.votes })
+  if options.show is some(number) {
+    elections = built.flat_map(near_tie => near_tie.elections)
+    totals = elections.get(number - 1)
+      else fail BadInput { message: "--show is past the last of the {elections.size} elections" }
+    return show(totals.as_election())
+  }
+
+  var survey = Survey.new()
+  for near_tie in built {
+    for totals in near_tie.elections {
+      survey.add(rules, totals.as_election(), near_tie.boundary.description())
+    }
+  }
+
+  summarize(survey)
+}
+
 fn run(command: Command) -> Report {
   match command {
     :allocate(rules, election) => allocate_seats(read_rules(rules), read_totals(election))
     :compare(rules, election) => compare(read_rules(rules), read_totals(election))
     :invent(rules, options) => survey_invented(read_rules(rules), options)
+    :near_ties(rules, options) => survey_near_ties(read_rules(rules), options)
   }
 }
 

@@ -91,3 +91,11 @@ test "invent exits with 0 only if it compared some elections, and all agreed" wi
       == refusal("these rules and options give no election that can be compared")
   })
 }
+
+test "a near tie that differs can be shown, and compared again" with scenarios {
+  with_tool(() => {
+    expect_repeatable("near-ties rules --seats 7")
+    expect run_command("near-ties rules --seats 1 --show 1000")
+      == refusal("--show is past the last of the 9 elections")
+  })
+}

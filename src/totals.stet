@@ -38,6 +38,22 @@ pub fn Totals.from_older_module(election: Election) -> Totals {
   Totals { council_seats: election.council_seats, parties: election.parties, districts }
 }
 
+// Returns an election with these totals, in which each district has one polling station.
+pub fn Totals.as_election(self) -> Election {
+  districts = @districts.map(district => {
+    var station = Map<Text, Votes>()
+    for party, name in @parties { station[name] = district.votes[party] }
+    District {
+      name: district.name,
+      seats: district.seats,
+      quota: district.quota,
+      stations: [station],
+    }
+  })
+
+  Election { council_seats: @council_seats, parties: @parties, districts }
+}
+
 pub fn Totals.votes_for(self, party: Party) -> Votes {
   require party < @parties.size
 

@@ -1,3 +1,5 @@
+import ./samples { Small }
+
 const town: Str = embed "../examples/town.json"
 
 test "the Python module totals each district" {
@@ -26,4 +28,8 @@ test "totals that lose a district, a party or a vote are refused" {
 
   Older.total.answer_next(rows)
   expect Totals.from_older_module(Election.parse(town)) fails BadAnswer.wrong_totals
+}
+
+test "totals that are made into an election come back the same" (small: Small) {
+  expect Totals.from_older_module(small.totals().as_election()) == small.totals()
 }

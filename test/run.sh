@@ -28,3 +28,12 @@ expect_text err 'no such file or folder'
 
 expect_exit 1 compare "$examples/estonia.json" "$examples/lost-seat.json"
 expect_text out 'The first award that differs is seat 7 in district Parish.'
+
+expect_exit 1 near-ties "$examples/estonia.json"
+expect_text out '3545  elections'
+expect_text out 'Election 620: P1 at the quota for its seat 4, in a district of 12'
+
+expect_exit 0 near-ties "$examples/estonia.json" --show 620
+mv out close.json
+expect_exit 1 compare "$examples/estonia.json" close.json
+expect_text out 'P1: older 3, exact 4'
