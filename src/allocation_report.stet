@@ -26,7 +26,9 @@ pub fn write(allocation: Allocation, totals: Totals) -> Text {
   sections.join("\n")
 }
 
-pub fn seat_count(seats: Int) -> Text { seats.with_noun("seat", "seats") }
+pub fn seat_count(seats: Int) -> Text {
+  if seats == 1 { "1 seat" } else { "{seats} seats" }
+}
 
 // Lists parties with their figures, as in "Oak (491 / 2^0.9)", in order of their names.
 pub fn entrant_list(entrants: [Entrant], round: Round, totals: Totals) -> Text {
