@@ -49,6 +49,11 @@ pub fn Round.fill(
     result.awards.size + result.seats_waiting() == seats
   }
 
+  // A seat is never held back as tied when there are enough for all of the leaders.
+  claim if result.waiting is some(waiting) and waiting.cause == :tie {
+    waiting.leaders.size > waiting.seats > 0
+  }
+
   claim every party: Party {
     if result.involves(party) {
       any entrant in entrants { entrant.party == party }
