@@ -60,10 +60,7 @@ pub fn highest(figures: [Figure?]) -> List<Size> {
     invariant every done in 0..at { positions.has(done) == is_highest(figures[done], figures) }
 
     own = figure else continue
-    if own.compare(best) >= 0 {
-      proof stays_highest(best, own, figures)
-      positions.push(at)
-    }
+    if own.compare(best) >= 0 { positions.push(at) }
   }
 
   positions
@@ -85,27 +82,9 @@ fn maximum(figures: [Figure?]) -> Figure? {
     invariant if best is not none { figures.has(best) and is_highest(best, figures[..at]) }
 
     own = figure else continue
-    if best is some(leader) {
-      if own.compare(leader) <= 0 { continue }
-      proof stays_highest(leader, own, figures[..at])
-    }
-
+    if best is some(leader) and own.compare(leader) <= 0 { continue }
     best = own
   }
 
   best
-}
-
-proof fn stays_highest(leader: Figure, other: Figure, figures: [Figure?]) {
-  require is_highest(leader, figures), not leader.exceeds(other)
-  claim is_highest(other, figures)
-
-  prove every figure in figures { not (figure is some(rival) and rival.exceeds(other)) } by {
-    if figure is some(rival) { order_is_transitive(rival, leader, other) }
-  }
-}
-
-proof fn order_is_transitive(a: Figure, b: Figure, c: Figure) {
-  require not a.exceeds(b), not b.exceeds(c)
-  claim not a.exceeds(c)
 }

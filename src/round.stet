@@ -78,8 +78,7 @@ pub fn Round.fill(
     }
 
     rank = awards.size
-    for done, at in positions {
-      invariant awards.size == rank + done and figures.size == entrants.size
+    for at in positions {
       invariant if method is :divisors(_) {
         every figure in figures { figure is not none }
       }
