@@ -22,3 +22,19 @@
    that it reports is the first that does.
 6. A near tie that the audit builds really is one: its closest totals fall on different sides of a
    decision.
+
+## Other rules
+- A party exactly on a threshold passes it. A party with no votes never wins a seat.
+- A district's quota counts all of its votes, including those for parties below the threshold.
+- A district may have no seats. One with no votes passes its seats to the compensation round.
+- Parties with equal figures win together if there's a seat for each. That isn't a tie to decide,
+  and the older module may award those seats in any order.
+- The older module gives a tied seat to the party that's listed first, so every tie is a difference.
+- `invent` and `near-ties` count the elections that have to be refused, and fail if that's all of them.
+- A party that a polling station leaves out has no votes there. A party that isn't listed is refused,
+  as are unknown or repeated fields, names with control characters, and names that differ only in case.
+- An election's votes have to add up to less than 2^63, and a number in the rules may have 18 digits.
+- The divisors have to rise. Their power has to equal a fraction whose terms are at most 1000, since
+  an exact comparison raises the votes to those terms.
+- `near-ties` leaves out a boundary that another rule hides, such as a threshold too low to win a seat
+  in a council of `--seats`. With a remainder below 2%, it may also leave out quotas.
