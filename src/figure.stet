@@ -1,6 +1,7 @@
 // The figures with which parties compete for a seat, as exact ratios of any size.
 import big { Nat }
 import ./fraction { Fraction, Whole }
+import ./ratio { Ratio }
 
 pub data Figure { top: Nat, bottom: Nat } where not bottom.is_zero()
 
@@ -10,9 +11,9 @@ pub fn Figure.of(fraction: Fraction) -> Figure {
   Figure { top: natural(fraction.top), bottom: natural(fraction.bottom) }
 }
 
-pub spec fn Figure.exceeds(self, other: Figure) -> Bool {
-  @top.value() * other.bottom.value() > other.top.value() * @bottom.value()
-}
+pub spec fn Figure.value(self) -> Ratio { Ratio { top: @top.value(), bottom: @bottom.value() } }
+
+pub spec fn Figure.exceeds(self, other: Figure) -> Bool { @value().exceeds(other.value()) }
 
 // Returns -1, 0 or 1, as this figure is below, equal to or above the other.
 pub fn Figure.compare(self, other: Figure) -> Int {

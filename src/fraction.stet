@@ -11,6 +11,8 @@ pub type Share = Fraction where it.top <= it.bottom, "must be at most 100%"
 pub fn Fraction.whole(number: Whole) -> Fraction { Fraction { top: number, bottom: 1 } }
 
 pub fn Fraction.reduced(top: Whole, bottom: Positive) -> Fraction {
+  claim result.top * bottom == top * result.bottom
+
   common = top.gcd(bottom)
   Fraction { top: top / common, bottom: bottom / common }
 }
