@@ -24,6 +24,8 @@ pub spec fn exact_quota(formula: QuotaFormula, votes: Int, seats: Int) -> Ratio 
 
 // The divisors are the listed ones, and after those, the last of them plus a step for each seat.
 spec fn exact_divisor(divisors: Divisors, held: Int) -> Ratio {
+  claim result.top > 0 and result.bottom > 0
+
   last = divisors.first.size - 1
   if held <= last { return Ratio.of(divisors.first[max(held, 0)]) }
   Ratio.of(divisors.first[last]).plus(Ratio.of(divisors.step).times(held - last))
@@ -42,6 +44,8 @@ pub spec fn exact_quotas_left(votes: Int, held: Int, quota: Ratio) -> Ratio {
 
 // What the rules say that a party's figure is, or none if it has no claim to another seat.
 pub spec fn Method.exact_figure(self, votes: Int, held: Int) -> Ratio? {
+  claim if result is some(figure) { figure.bottom > 0 }
+
   match self {
     :quotas(quota, remainder) => {
       left = exact_quotas_left(votes, held, Ratio.of(quota))
@@ -50,6 +54,26 @@ pub spec fn Method.exact_figure(self, votes: Int, held: Int) -> Ratio? {
     :no_quota => none
     :divisors(divisors) => exact_quotient(votes, held, divisors)
   }
+}
+
+// Winning a seat always lowers a party's figure, so a seat never helps it to the next one.
+pub proof fn figure_falls(method: Method, votes: Int, held: Int) {
+  require votes > 0, held >= 0
+  claim if method.exact_figure(votes, held + 1) is some(next) {
+    method.exact_figure(votes, held) is some(now) and now.exceeds(next)
+  }
+
+  if method is :divisors(divisors) { quotient_falls(votes, held, divisors) }
+}
+
+// Of two parties with the same number of seats, the one with more votes is always ahead.
+pub proof fn every_vote_counts(method: Method, more: Int, fewer: Int, held: Int) {
+  require more > fewer >= 0
+  claim if method.exact_figure(fewer, held) is some(behind) {
+    method.exact_figure(more, held) is some(ahead) and ahead.exceeds(behind)
+  }
+
+  if method is :divisors(divisors) { quotient_rises(more, fewer, held, divisors) }
 }
 
 // Returns none if the party has no claim to another seat.
