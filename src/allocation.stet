@@ -3,7 +3,7 @@ import ./election { Party, Seats }
 import ./election_rules { Rules }
 import ./fraction { Share }
 import ./method { Method, quota_for }
-import ./round { Entrant, Round }
+import ./round { Contest, Entrant, Round }
 import ./totals { DistrictTotals, Totals }
 
 pub data Allocation { districts: List<Round>, compensation: Round }
@@ -85,12 +85,14 @@ pub fn allocate(rules: Rules, totals: Totals) -> Allocation {
   })
 
   undecided = parties.filter(party => districts.any(round => round.is_tied(party)))
-  compensation = Round.fill(remaining, entrants, :divisors(rules.divisors), undecided)
+  compensation =
+    Round.fill(Contest { seats: remaining, entrants, method: :divisors(rules.divisors), undecided })
   Allocation { districts, compensation }
 }
 
 // Returns the parties that have votes, and at least the threshold's share of all that were cast.
 fn qualified(totals: Totals, threshold: Share) -> List<Party> {
+  claim result.all_distinct(party => party)
   claim every party: Party {
     result.has(party)
       == (party < totals.parties.size
@@ -109,10 +111,11 @@ fn qualified(totals: Totals, threshold: Share) -> List<Party> {
 }
 
 fn district_round(rules: Rules, district: DistrictTotals, parties: [Party]) -> Round {
+  proved require parties.all_distinct(party => party)
   claim result.awards.size + result.seats_waiting() <= district.seats
 
   entrants = parties.map(party => Entrant { party, votes: district.votes[party], held: 0 })
-  Round.fill(district.seats, entrants, district_method(rules, district))
+  Round.fill(Contest { seats: district.seats, entrants, method: district_method(rules, district) })
 }
 
 fn district_method(rules: Rules, district: DistrictTotals) -> Method {

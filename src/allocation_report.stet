@@ -9,7 +9,7 @@ pub fn write(allocation: Allocation, totals: Totals) -> Text {
   var sections = List<Text>()
   for at, district in totals.districts {
     round = allocation.districts[at]
-    quota = if round.method is :quotas(size, _) { ", quota {Figure.of(size)}" } else { "" }
+    quota = if round.contest.method is :quotas(size, _) { ", quota {Figure.of(size)}" } else { "" }
     heading = "District {district.name}: {seat_count(district.seats)}{quota}"
     sections.push("{heading}\n{round_lines(round, totals)}")
   }
@@ -33,7 +33,9 @@ pub fn seat_count(seats: Int) -> Text {
 // Lists parties with their figures, as in "Oak (491 / 2^0.9)", in order of their names.
 pub fn entrant_list(entrants: [Entrant], round: Round, totals: Totals) -> Text {
   entrants
-    .map(each => "{totals.parties[each.party]} ({round.method.formula(each.votes, each.held)})")
+    .map(
+      each => "{totals.parties[each.party]} ({round.contest.method.formula(each.votes, each.held)})"
+    )
     .sorted()
     .join(", ")
 }

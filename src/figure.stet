@@ -51,6 +51,7 @@ pub spec fn is_highest(figure: Figure?, figures: [Figure?]) -> Bool {
 // Returns the position of every figure that no other exceeds. A none is a party with no claim.
 pub fn highest(figures: [Figure?]) -> List<Size> {
   claim every at in result { at < figures.size }
+  claim result.all_distinct(at => at)
   claim every at, figure in figures { result.has(at) == is_highest(figure, figures) }
   claim result.is_empty() == every figure in figures { figure is none }
 
@@ -58,6 +59,7 @@ pub fn highest(figures: [Figure?]) -> List<Size> {
   var positions = List<Size>()
   for at, figure in figures {
     invariant every done in positions { done < at }
+    invariant positions.all_distinct(done => done)
     invariant every done in 0..at { positions.has(done) == is_highest(figures[done], figures) }
 
     own = figure else continue

@@ -1,8 +1,11 @@
 // One round of an allocation: a district, or the compensation round. Both give each seat in turn to
 // the party with the highest figure.
+part proofs/round
+
 import ./election { Party, Seats, Votes }
-import ./figure { highest }
+import ./figure { Figure, highest, is_highest }
 import ./method { Method }
+import ./ratio { Ratio }
 
 // A party as it stands when a seat is given out.
 pub data Entrant { party: Party, votes: Votes, held: Seats }
@@ -18,7 +21,98 @@ pub type Cause =
   | tie          // The leaders' figures are equal, and there are fewer seats than leaders.
   | earlier_tie  // A leader's figure depends on who wins a tie in an earlier round.
 
-pub data Round { method: Method, awards: List<Award>, waiting: Waiting? }
+// What a round starts from. The `undecided` parties are in an earlier tie, so each may hold more
+// seats than its entrant says, and have a lower figure.
+pub data Contest {
+  seats: Seats,
+  entrants: List<Entrant>,
+  method: Method,
+  undecided: List<Party> = [],
+}
+
+pub type Round {
+  pub readonly contest: Contest,
+  pub readonly awards: List<Award>,
+  pub readonly waiting: Waiting?,
+}
+  claim @contest.entrants.all_distinct(entrant => entrant.party)
+  claim @contest.has_earned(@awards)
+  claim @contest.ends_with(@awards, @waiting)
+
+  // A seat is never held back as tied when there are enough for all of the leaders.
+  claim if @waiting is some(waiting) and waiting.cause == :tie {
+    waiting.leaders.size > waiting.seats > 0
+  }
+
+// The definitions below are the rules of a round. None of them looks at where a party is listed.
+pub spec fn Entrant.held_after(self, awards: [Award]) -> Int {
+  @held + awards.count(award => award.winner.party == @party)
+}
+
+pub spec fn Contest.figure_after(self, entrant: Entrant, awards: [Award]) -> Ratio? {
+  @method.exact_figure(entrant.votes, entrant.held_after(awards))
+}
+
+// Whether the entrant has a figure after these awards, and no other's is higher.
+pub spec fn Contest.is_led_by(self, entrant: Entrant, awards: [Award]) -> Bool {
+  @figure_after(entrant, awards) is some(own) and every rival in @entrants {
+    not (@figure_after(rival, awards) is some(other) and other.exceeds(own))
+  }
+}
+
+pub spec fn Entrant.is_standing_of(self, entrant: Entrant, awards: [Award]) -> Bool {
+  @party == entrant.party and @votes == entrant.votes and @held == entrant.held_after(awards)
+}
+
+// Whether these are all of the parties that lead after the awards, once each, and no others.
+pub spec fn Contest.has_leaders(self, leaders: [Entrant], awards: [Award]) -> Bool {
+  opaque
+
+  leaders.size > 0
+    and leaders.all_distinct(leader => leader.party)
+    and (every leader in leaders {
+      any entrant in @entrants {
+        leader.is_standing_of(entrant, awards) and @is_led_by(entrant, awards)
+      }
+    })
+    and (every entrant in @entrants {
+      if @is_led_by(entrant, awards) {
+        any leader in leaders { leader.party == entrant.party }
+      }
+    })
+}
+
+// Whether each rank's awards went to all of the parties that led after the earlier ranks.
+pub spec fn Contest.has_earned(self, awards: [Award]) -> Bool {
+  decreases awards.size
+
+  if awards.size == 0 { return true }
+  rank = awards[awards.size - 1].rank
+  rank < awards.size
+    and @has_earned(awards[..rank])
+    and @has_leaders(awards[rank..].map(award => award.winner), awards[..rank])
+    and every award in awards[rank..] {
+      award.rank == rank and not @undecided.has(award.winner.party)
+    }
+}
+
+// A round ends when its seats run out, nobody has a figure, or its leaders can't all be served.
+pub spec fn Contest.ends_with(self, awards: [Award], waiting: Waiting?) -> Bool {
+  left = @seats - awards.size
+  if waiting is some(last) {
+    last.seats == left
+      and left > 0
+      and @has_leaders(last.leaders, awards)
+      and if any leader in last.leaders { @undecided.has(leader.party) } {
+        last.cause == :earlier_tie
+      } else {
+        last.cause == :tie and last.leaders.size > left
+      }
+  } else {
+    left == 0
+      or (left > 0 and every entrant in @entrants { @figure_after(entrant, awards) is none })
+  }
+}
 
 pub fn Round.seats_waiting(self) -> Seats { @waiting?.seats else 0 }
 
@@ -36,60 +130,64 @@ pub spec fn Round.involves(self, party: Party) -> Bool {
     or (@waiting is some(waiting) and any leader in waiting.leaders { leader.party == party })
 }
 
-// Gives out up to `seats` seats. The `undecided` parties are in an earlier tie, so each may hold
-// more seats than its entrant says, and have a lower figure.
-pub fn Round.fill(
-  seats: Seats,
-  entrants: [Entrant],
-  method: Method,
-  undecided: [Party] = [],
-) -> Round {
-  claim result.awards.size + result.seats_waiting() <= seats
-  claim if method is :divisors(_) and entrants.size > 0 {
-    result.awards.size + result.seats_waiting() == seats
-  }
-
-  // A seat is never held back as tied when there are enough for all of the leaders.
-  claim if result.waiting is some(waiting) and waiting.cause == :tie {
-    waiting.leaders.size > waiting.seats > 0
+// Gives out as many of the contest's seats as the figures decide.
+pub fn Round.fill(contest: Contest) -> Round {
+  proved require contest.entrants.all_distinct(entrant => entrant.party)
+  claim result.contest == contest
+  claim result.awards.size + result.seats_waiting() <= contest.seats
+  claim if contest.method is :divisors(_) and contest.entrants.size > 0 {
+    result.awards.size + result.seats_waiting() == contest.seats
   }
 
   claim every party: Party {
     if result.involves(party) {
-      any entrant in entrants { entrant.party == party }
+      any entrant in contest.entrants { entrant.party == party }
     }
   }
 
-  var standing = copy entrants, awards = List<Award>()
-  var figures = entrants.map(entrant => method.figure(entrant.votes, entrant.held))
-  while awards.size < seats {
-    invariant awards.size <= seats and figures.size == entrants.size
-    invariant if method is :divisors(_) {
-      every figure in figures { figure is not none }
+  var standing = copy contest.entrants, awards = List<Award>()
+  var figures = standing.map(entrant => contest.method.figure(entrant.votes, entrant.held))
+  while awards.size < contest.seats {
+    invariant awards.size <= contest.seats and contest.has_earned(awards)
+    invariant is_current(contest, standing, figures, awards)
+    invariant every award in awards {
+      any entrant in contest.entrants { entrant.party == award.winner.party }
     }
 
     positions = highest(figures)
     if positions.is_empty() { break }
 
     leaders = positions.map(at => standing[at])
-    seats_left = seats - awards.size
-    if reason_to_wait(leaders, seats_left, undecided) is some(cause) {
-      return Round { method, awards, waiting: Waiting { seats: seats_left, cause, leaders } }
+    proof highest_are_leaders(contest, standing, figures, awards, positions, leaders)
+    seats_left = contest.seats - awards.size
+    if reason_to_wait(leaders, seats_left, contest.undecided) is some(cause) {
+      return Round { contest, awards, waiting: Waiting { seats: seats_left, cause, leaders } }
     }
 
+    spec earlier = awards
+    spec before = standing
     rank = awards.size
-    for at in positions {
-      invariant if method is :divisors(_) {
-        every figure in figures { figure is not none }
+    for done, at in positions {
+      invariant is_current(contest, standing, figures, awards)
+      invariant awards.size == rank + done and awards[..rank] == earlier
+      invariant every each in 0..done {
+        awards[rank + each].rank == rank and awards[rank + each].winner == leaders[each]
+      }
+
+      invariant every each in done..positions.size { standing[positions[each]] == leaders[each] }
+      invariant every award in awards {
+        any entrant in contest.entrants { entrant.party == award.winner.party }
       }
 
       awards.push(Award { winner: standing[at], rank })
       standing[at].held += 1
-      figures[at] = method.figure(standing[at].votes, standing[at].held)
+      figures[at] = contest.method.figure(standing[at].votes, standing[at].held)
     }
+
+    proof rank_is_earned(contest, awards, earlier, leaders)
   }
 
-  Round { method, awards, waiting: none }
+  Round { contest, awards, waiting: none }
 }
 
 fn reason_to_wait(leaders: [Entrant], seats_left: Seats, undecided: [Party]) -> Cause? {

@@ -6,37 +6,38 @@ fn d_hondt() -> Method {
   :divisors(Divisors { first: [one], step: one, power: one })
 }
 
-fn entrants_with(votes: [Votes]) -> List<Entrant> {
-  List.filled_by(votes.size, party => Entrant { party, votes: votes[party], held: 0 })
+fn fill(seats: Seats, votes: [Votes], method: Method, undecided: [Party] = []) -> Round {
+  entrants = List.filled_by(votes.size, party => Entrant { party, votes: votes[party], held: 0 })
+  Round.fill(Contest { seats, entrants, method, undecided })
 }
 
 fn Round.winners(self) -> List<Party> { @awards.map(award => award.winner.party) }
 
 test "each seat goes to the highest figure" {
-  round = Round.fill(8, entrants_with([100_000, 80_000, 30_000, 20_000]), d_hondt())
+  round = fill(8, [100_000, 80_000, 30_000, 20_000], d_hondt())
   expect round.winners() == [0, 1, 0, 1, 0, 2, 1, 0] and round.waiting is none
 }
 
 test "equal figures win together if there's a seat for each" {
-  round = Round.fill(3, entrants_with([200, 100]), d_hondt())
+  round = fill(3, [200, 100], d_hondt())
   expect round.winners() == [0, 0, 1] and round.waiting is none
   expect round.awards.map(award => award.rank) == [0, 1, 1]
 }
 
 test "three parties that tie for two seats get neither" {
-  round = Round.fill(3, entrants_with([100, 200, 100, 99]), d_hondt())
+  round = fill(3, [100, 200, 100, 99], d_hondt())
   expect round.winners() == [1] and round.waiting is some(Waiting { seats: 2, cause: :tie, .. })
   expect [0, 1, 2, 3].map(party => round.is_tied(party)) == [true, true, true, false]
 }
 
 test "a district keeps the seats that nobody has the quota for" {
   method = Method.quotas(Fraction.whole(100), Fraction { top: 3, bottom: 4 })
-  round = Round.fill(4, entrants_with([175, 174, 51]), method)
+  round = fill(4, [175, 174, 51], method)
   expect round.winners() == [0, 1, 0] and round.waiting is none
 }
 
 test "awards stop when a party in an earlier tie takes the lead" {
-  round = Round.fill(5, entrants_with([500, 200]), d_hondt(), undecided: [1])
+  round = fill(5, [500, 200], d_hondt(), undecided: [1])
   expect round.winners() == [0, 0]
   expect round.waiting is some(Waiting { seats: 3, cause: :earlier_tie, .. })
 }
