@@ -29,3 +29,9 @@ pub spec fn Ratio.power(self, exponent: Int) -> Ratio {
 pub spec fn Ratio.exceeds(self, other: Ratio) -> Bool { @top * other.bottom > other.top * @bottom }
 
 pub spec fn Ratio.equals(self, other: Ratio) -> Bool { @top * other.bottom == other.top * @bottom }
+
+pub proof fn exceeds_is_transitive(high: Ratio, middle: Ratio, low: Ratio) {
+  require high.bottom > 0, middle.bottom > 0, low.bottom > 0
+  claim if not middle.exceeds(high) and middle.exceeds(low) { high.exceeds(low) }
+  claim if high.exceeds(middle) and not low.exceeds(middle) { high.exceeds(low) }
+}

@@ -4,8 +4,8 @@ part proofs/round
 
 import ./election { Party, Seats, Votes }
 import ./figure { Figure, highest, is_highest }
-import ./method { Method }
-import ./ratio { Ratio }
+import ./method { Method, figure_falls }
+import ./ratio { Ratio, exceeds_is_transitive }
 
 // A party as it stands when a seat is given out.
 pub data Entrant { party: Party, votes: Votes, held: Seats }
@@ -128,6 +128,21 @@ pub fn Round.is_tied(self, party: Party) -> Bool {
 pub spec fn Round.involves(self, party: Party) -> Bool {
   (any award in @awards { award.winner.party == party })
     or (@waiting is some(waiting) and any leader in waiting.leaders { leader.party == party })
+}
+
+// Nobody is left wanting a seat with a figure as high as one that won a seat. So no seat went to
+// the wrong party, and none was given to one side of a tie.
+pub proof fn nobody_is_passed_over(round: Round, award: Award, entrant: Entrant) {
+  require round.awards.has(award), round.contest.entrants.has(entrant), entrant.votes > 0
+  claim round.contest.beats(award, entrant, round.awards)
+
+  winners_beat(round.contest, round.awards, entrant)
+}
+
+// Whether the figure that won the award is above any that the entrant has after these awards.
+pub spec fn Contest.beats(self, award: Award, entrant: Entrant, awards: [Award]) -> Bool {
+  @method.exact_figure(award.winner.votes, award.winner.held) is some(winning)
+    and not (@figure_after(entrant, awards) is some(next) and not winning.exceeds(next))
 }
 
 // Gives out as many of the contest's seats as the figures decide.

@@ -59,3 +59,113 @@ proof fn rank_is_earned(contest: Contest, awards: [Award], earlier: [Award], lea
   prove leaders.size > 0
   prove awards[earlier.size..].map(award => award.winner) == leaders
 }
+
+// A rank gives one seat to each party that leads, and none to any other.
+proof fn last_rank_adds(contest: Contest, awards: [Award], rank: Int, entrant: Entrant) {
+  require contest.entrants.all_distinct(each => each.party), contest.entrants.has(entrant)
+  require 0 <= rank <= awards.size
+  require contest.has_leaders(awards[rank..].map(award => award.winner), awards[..rank])
+  claim entrant.held_after(awards)
+    == entrant.held_after(awards[..rank]) + Int(contest.is_led_by(entrant, awards[..rank]))
+
+  leaders = awards[rank..].map(award => award.winner)
+  prove leaders.all_distinct(leader => leader.party)
+  counts_once(leaders, entrant.party)
+  prove leaders.any(leader => leader.party == entrant.party)
+    == contest.is_led_by(entrant, awards[..rank])
+  prove awards[rank..].count(award => award.winner.party == entrant.party)
+    == leaders.count(leader => leader.party == entrant.party)
+  prove awards == awards[..rank] + awards[rank..]
+}
+
+proof fn counts_once(entrants: [Entrant], party: Party) {
+  require entrants.all_distinct(entrant => entrant.party)
+  claim entrants.count(entrant => entrant.party == party)
+    == Int(entrants.any(entrant => entrant.party == party))
+
+  if entrants.size > 0 { counts_once(entrants[..entrants.size - 1], party) }
+}
+
+proof fn winners_beat(contest: Contest, awards: [Award], entrant: Entrant) {
+  require contest.entrants.all_distinct(each => each.party), contest.has_earned(awards)
+  require contest.entrants.has(entrant), entrant.votes > 0
+  decreases awards.size
+  claim every award in awards { contest.beats(award, entrant, awards) }
+
+  if awards.size > 0 {
+    rank = awards[awards.size - 1].rank
+    earlier = awards[..rank]
+    leaders = awards[rank..].map(award => award.winner)
+    winners_beat(contest, earlier, entrant)
+    last_rank_adds(contest, awards, rank, entrant)
+    prove every award in earlier { contest.beats(award, entrant, awards) } by {
+      still_beats(contest, award, entrant, earlier, awards)
+    }
+
+    prove every at in rank..awards.size { contest.beats(awards[at], entrant, awards) } by {
+      prove leaders[at - rank] == awards[at].winner
+      prove any winner in contest.entrants {
+        leaders[at - rank].is_standing_of(winner, earlier) and contest.is_led_by(winner, earlier)
+      }
+
+      prove every winner in contest.entrants {
+        if awards[at].winner.is_standing_of(winner, earlier)
+            and contest.is_led_by(winner, earlier) {
+          contest.beats(awards[at], entrant, awards)
+        }
+      } by {
+        leader_beats(contest, awards[at], winner, entrant, earlier, awards)
+      }
+    }
+  }
+}
+
+proof fn still_beats(
+  contest: Contest,
+  award: Award,
+  entrant: Entrant,
+  earlier: [Award],
+  awards: [Award],
+) {
+  require entrant.votes > 0, contest.beats(award, entrant, earlier)
+  require 0 <= entrant.held_after(awards) - entrant.held_after(earlier) <= 1
+  claim contest.beats(award, entrant, awards)
+
+  figure_falls(contest.method, entrant.votes, entrant.held_after(earlier))
+  if contest.method.exact_figure(award.winner.votes, award.winner.held) is some(winning)
+      and contest.figure_after(entrant, earlier) is some(now)
+      and contest.figure_after(entrant, awards) is some(next) {
+    exceeds_is_transitive(winning, now, next)
+  }
+}
+
+proof fn leader_beats(
+  contest: Contest,
+  award: Award,
+  winner: Entrant,
+  entrant: Entrant,
+  earlier: [Award],
+  awards: [Award],
+) {
+  require contest.entrants.has(entrant), entrant.votes > 0
+  require award.winner.is_standing_of(winner, earlier), contest.is_led_by(winner, earlier)
+  require entrant.held_after(awards)
+    == entrant.held_after(earlier) + Int(contest.is_led_by(entrant, earlier))
+  claim contest.beats(award, entrant, awards)
+
+  figure_falls(contest.method, entrant.votes, entrant.held_after(earlier))
+  if contest.figure_after(winner, earlier) is some(winning)
+      and contest.figure_after(entrant, earlier) is some(now)
+      and contest.figure_after(entrant, awards) is some(next) {
+    exceeds_is_transitive(winning, now, next)
+    prove every rival in contest.entrants {
+      if contest.figure_after(rival, earlier) is some(other) and other.exceeds(now) {
+        winning.exceeds(now)
+      }
+    } by {
+      if contest.figure_after(rival, earlier) is some(other) {
+        exceeds_is_transitive(winning, other, now)
+      }
+    }
+  }
+}
