@@ -2,7 +2,8 @@
 import ./election { Party, Seats }
 import ./election_rules { Rules }
 import ./fraction { Share }
-import ./method { Method, quota_for }
+import ./method { Method, exact_quota, quota_for }
+import ./ratio { Ratio }
 import ./round { Contest, Entrant, Round }
 import ./totals { DistrictTotals, Totals }
 
@@ -48,7 +49,89 @@ spec fn is_below(threshold: Share, party: Party, totals: Totals) -> Bool {
   votes_of(party, totals) * threshold.bottom < cast * threshold.top
 }
 
+pub spec fn takes_part(party: Party, threshold: Share, totals: Totals) -> Bool {
+  party < totals.parties.size
+    and votes_of(party, totals) > 0
+    and not is_below(threshold, party, totals)
+}
+
+// Whether the entrants are all of the parties that reach the threshold, and no others.
+spec fn admits(contest: Contest, threshold: Share, totals: Totals) -> Bool {
+  every party: Party {
+    takes_part(party, threshold, totals)
+      == any entrant in contest.entrants { entrant.party == party }
+  }
+}
+
+// A district's quota is its own if it has one, and otherwise comes from all of its votes.
+pub spec fn is_method_of(district: DistrictTotals, method: Method, rules: Rules) -> Bool {
+  cast = district.votes.sum()
+  if district.seats == 0 or cast == 0 { return method is :no_quota }
+  :quotas(quota, remainder) = method else return false
+  due = if district.quota is some(own) {
+    Ratio.of(own)
+  } else {
+    exact_quota(rules.quota, cast, district.seats)
+  }
+
+  Ratio.of(quota).equals(due) and remainder == rules.remainder
+}
+
+spec fn is_contest_of(
+  district: DistrictTotals,
+  contest: Contest,
+  rules: Rules,
+  totals: Totals,
+) -> Bool {
+  contest.seats == district.seats
+    and is_method_of(district, contest.method, rules)
+    and admits(contest, rules.thresholds.district, totals)
+    and contest.undecided.is_empty()
+    and every entrant in contest.entrants {
+      district.votes.get(entrant.party) == entrant.votes and entrant.held == 0
+    }
+}
+
+// A party enters compensation with its overall votes, and the district seats that it won.
+spec fn is_compensation_after(
+  districts: [Round],
+  contest: Contest,
+  rules: Rules,
+  totals: Totals,
+) -> Bool {
+  contest.method is :divisors(divisors)
+    and divisors == rules.divisors
+    and admits(contest, rules.thresholds.compensation, totals)
+    and every entrant in contest.entrants {
+      entrant.votes == votes_of(entrant.party, totals)
+        and entrant.held == districts.sum(
+          round => round.awards.count(award => award.winner.party == entrant.party)
+        )
+        and contest.undecided.has(entrant.party) == any round in districts {
+          round.waiting is some(tie) and any leader in tie.leaders { leader.party == entrant.party }
+        }
+    }
+}
+
+// Whether each round started from the contest that the rules and totals call for. Round's own
+// claims then say who wins its seats.
+pub spec fn Allocation.follows(self, rules: Rules, totals: Totals) -> Bool {
+  opaque
+
+  @districts.size == totals.districts.size
+    and (every at, round in @districts {
+      is_contest_of(totals.districts[at], round.contest, rules, totals)
+    })
+    and is_compensation_after(@districts, @compensation.contest, rules, totals)
+    and @compensation.contest.seats
+      == totals.council_seats
+        - @districts.sum(round => round.awards.size)
+        - @districts.sum(round => round.waiting?.seats else 0)
+}
+
 pub fn allocate(rules: Rules, totals: Totals) -> Allocation {
+  claim if succeeds { result.follows(rules, totals) }
+
   // Every seat is accounted for.
   claim if succeeds {
     awarded_in(result) + waiting_in(result) == totals.council_seats
@@ -87,23 +170,33 @@ pub fn allocate(rules: Rules, totals: Totals) -> Allocation {
   undecided = parties.filter(party => districts.any(round => round.is_tied(party)))
   compensation =
     Round.fill(Contest { seats: remaining, entrants, method: :divisors(rules.divisors), undecided })
+  prove every at, round in districts {
+    is_contest_of(totals.districts[at], round.contest, rules, totals)
+  }
+
+  prove every entrant in compensation.contest.entrants {
+    entrant.votes == votes_of(entrant.party, totals)
+  }
+
+  prove is_compensation_after(districts, compensation.contest, rules, totals)
   Allocation { districts, compensation }
 }
 
 // Returns the parties that have votes, and at least the threshold's share of all that were cast.
 fn qualified(totals: Totals, threshold: Share) -> List<Party> {
   claim result.all_distinct(party => party)
-  claim every party: Party {
-    result.has(party)
-      == (party < totals.parties.size
-        and votes_of(party, totals) > 0
-        and not is_below(threshold, party, totals))
-  }
+  claim every party: Party { result.has(party) == takes_part(party, threshold, totals) }
 
   needed = i128(totals.all_votes()) * threshold.top
   var parties = List<Party>()
   for party in 0..totals.parties.size {
+    invariant parties.all_distinct(done => done)
+    invariant every done: Party {
+      parties.has(done) == (done < party and takes_part(done, threshold, totals))
+    }
+
     votes = totals.votes_for(party)
+    prove votes == votes_of(party, totals)
     if votes > 0 and i128(votes) * threshold.bottom >= needed { parties.push(party) }
   }
 
@@ -113,12 +206,20 @@ fn qualified(totals: Totals, threshold: Share) -> List<Party> {
 fn district_round(rules: Rules, district: DistrictTotals, parties: [Party]) -> Round {
   proved require parties.all_distinct(party => party)
   claim result.awards.size + result.seats_waiting() <= district.seats
+  claim result.contest.seats == district.seats and result.contest.undecided.is_empty()
+  claim is_method_of(district, result.contest.method, rules)
+  claim result.contest.entrants.map(entrant => entrant.party) == parties
+  claim every entrant in result.contest.entrants {
+    district.votes.get(entrant.party) == entrant.votes and entrant.held == 0
+  }
 
   entrants = parties.map(party => Entrant { party, votes: district.votes[party], held: 0 })
   Round.fill(Contest { seats: district.seats, entrants, method: district_method(rules, district) })
 }
 
 fn district_method(rules: Rules, district: DistrictTotals) -> Method {
+  claim is_method_of(district, result, rules)
+
   cast = district.votes.sum()
   if district.seats == 0 or cast == 0 { return :no_quota }
   :quotas(district.quota else quota_for(rules.quota, cast, district.seats), rules.remainder)
