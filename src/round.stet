@@ -130,6 +130,14 @@ pub spec fn Round.involves(self, party: Party) -> Bool {
     or (@waiting is some(waiting) and any leader in waiting.leaders { leader.party == party })
 }
 
+pub proof fn ranks_never_fall(round: Round) {
+  claim every at, award in round.awards {
+    award.rank <= at and every earlier in 0..at { round.awards[earlier].rank <= award.rank }
+  }
+
+  earned_ranks_never_fall(round.contest, round.awards)
+}
+
 // Nobody is left wanting a seat with a figure as high as one that won a seat. So no seat went to
 // the wrong party, and none was given to one side of a tie.
 pub proof fn nobody_is_passed_over(round: Round, award: Award, entrant: Entrant) {

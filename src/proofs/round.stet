@@ -169,3 +169,13 @@ proof fn leader_beats(
     }
   }
 }
+
+proof fn earned_ranks_never_fall(contest: Contest, awards: [Award]) {
+  require contest.has_earned(awards)
+  decreases awards.size
+  claim every at, award in awards {
+    award.rank <= at and every earlier in 0..at { awards[earlier].rank <= award.rank }
+  }
+
+  if awards.last() is some(last) { earned_ranks_never_fall(contest, awards[..last.rank]) }
+}
