@@ -1,18 +1,21 @@
 // One election, allocated both ways, and a report of how the two compare.
 import ./allocation { Allocation, allocate }
 import ./allocation_report { entrant_list, seat_count }
-import ./comparison { Difference, first_difference }
+import ./comparison { Difference, every_award_agrees, first_difference }
+import ./election { Party }
 import ./election_rules { Rules }
-import ./older { OlderAllocation, OlderAward }
+import ./older { Older, OlderAllocation, OlderAward }
 import ./round { Round }
 import ./totals { Totals }
 
 pub type Audit {
   totals: Totals,
-  exact: Allocation,
-  older: OlderAllocation,
+  pub readonly exact: Allocation,
+  pub readonly older: OlderAllocation,
   difference: Difference?,
 }
+  claim (@difference is none) == every_award_agrees(@exact, @older)
+  claim if @difference is some(first) { first.is_first(@exact, @older) }
 
 pub table Verdict | description: Str {
   agrees          | "every award agrees"
@@ -22,14 +25,56 @@ pub table Verdict | description: Str {
 }
 
 pub fn Audit.of(rules: Rules, totals: Totals) -> Audit {
+  // Its two allocations are the exact one and the older module's, for the same rules and totals.
+  claim if succeeds {
+    result.totals == totals and result.exact.follows(rules, totals)
+  }
+
+  claim before Older.allocate(given_rules, given_totals) {
+    given_rules == rules and given_totals == totals
+  }
+
+  claim if succeeds {
+    last Older.allocate returned answer and identical(answer, result.older)
+  }
+
   exact = allocate(rules, totals)
   older = OlderAllocation.of(rules, totals)
   difference = first_difference(exact, older)
   Audit { totals, exact, older, difference }
 }
 
+pub spec fn Audit.agrees(self) -> Bool { every_award_agrees(@exact, @older) }
+
+spec fn Audit.has_same_seats(self, party: Party) -> Bool {
+  @older.all_awards().count(award => award.party == party)
+    == @exact.districts.sum(round => round.awards.count(award => award.winner.party == party))
+      + @exact.compensation.awards.count(award => award.winner.party == party)
+}
+
+// Whether the older module gave this seat to one of the parties that tie for it.
+spec fn settles_tie(seat: Int, round: Round, older: [OlderAward]) -> Bool {
+  seat == round.awards.size
+    and round.waiting is some(tie)
+    and older.get(seat) is some(given)
+    and any leader in tie.leaders { leader.party == given.party }
+}
+
 pub fn Audit.verdict(self) -> Verdict {
   claim (result == :agrees) == (@difference is none)
+  claim (result == :agrees) == @agrees()
+  claim if @difference is some(first) {
+    (result == :settled_tie)
+      == if first.district is some(at) {
+        settles_tie(first.seat, @exact.districts[at], @older.districts[at])
+      } else {
+        settles_tie(first.seat, @exact.compensation, @older.compensation)
+      }
+  }
+
+  claim if result is :same_seats | :other_seats {
+    (result == :same_seats) == every party in 0..@totals.parties.size { @has_same_seats(party) }
+  }
 
   difference = @difference else return :agrees
   round = @exact_round(difference)
@@ -43,6 +88,11 @@ pub fn Audit.verdict(self) -> Verdict {
 }
 
 pub fn Audit.report(self) -> Text {
+  claim result.starts_with("Every award agrees") == @agrees()
+  claim if @difference is some(first) {
+    result.starts_with("The first award that differs is seat {first.seat + 1} in ")
+  }
+
   difference =
     @difference else return "Every award agrees, for {seat_count(@totals.council_seats)}.\n"
   place = if difference.district is some(at) {
@@ -88,10 +138,15 @@ fn Audit.exact_line(self, difference: Difference) -> Text {
 
 // Returns a line for each party whose seats in the whole council differ.
 fn Audit.changed_seats(self) -> List<Text> {
+  claim result.is_empty() == every party in 0..@totals.parties.size { @has_same_seats(party) }
+
   var lines = List<Text>()
   for party, name in @totals.parties {
+    invariant lines.is_empty() == every done in 0..party { @has_same_seats(done) }
+
     older = @older.seats_won(party)
     exact = @exact.district_seats_won(party) + @exact.compensation.seats_won(party)
+    prove (older == exact) == @has_same_seats(party)
     if older != exact { lines.push("{name}: older {older}, exact {exact}") }
   }
 

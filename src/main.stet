@@ -64,6 +64,14 @@ fn allocate_seats(rules: Rules, totals: Totals) -> Report {
 }
 
 fn compare(rules: Rules, totals: Totals) -> Report {
+  claim if succeeds {
+    any Audit.of returned audit {
+      audit.exact.follows(rules, totals)
+        and result.needs_attention == not audit.agrees()
+        and result.text.starts_with("Every award agrees") == audit.agrees()
+    }
+  }
+
   audit = Audit.of(rules, totals)
   Report { text: audit.report(), needs_attention: audit.verdict() != :agrees }
 }
@@ -82,6 +90,10 @@ fn summarize(survey: Survey) -> Report {
 }
 
 fn survey_invented(rules: Rules, options: InventOptions) -> Report {
+  claim if succeeds {
+    result.needs_attention == any Audit.of returned audit { not audit.agrees() }
+  }
+
   scale = Scale { seats: options.seats, votes: options.votes }
   if options.show is some(number) { return show(invent(scale, options.seed, number)) }
 
@@ -94,6 +106,10 @@ fn survey_invented(rules: Rules, options: InventOptions) -> Report {
 }
 
 fn survey_near_ties(rules: Rules, options: NearTieOptions) -> Report {
+  claim if succeeds {
+    result.needs_attention == any Audit.of returned audit { not audit.agrees() }
+  }
+
   built = near_ties.build(rules, Scale { seats: options.seats, votes: options.votes })
   if options.show is some(number) {
     elections = built.flat_map(near_tie => near_tie.elections)
@@ -126,6 +142,10 @@ fn report_error(exit_code: u8, message: Str) -> u8 {
 }
 
 fn main() -> u8 {
+  claim every run returned report {
+    if report.needs_attention { result != 0 }
+  }
+
   command = cli.read<Command>("seat-audit") catch e { return cli.report(e) }
   report = run(command) catch e {
     return match e {

@@ -13,11 +13,25 @@ pub type Survey {
   counts: Map<Verdict, Int> = Map(),
   examples: List<Text> = [],
 }
+  // Only the first difference of each kind is kept, so one that's been counted has its example.
+  claim every verdict: Verdict {
+    if verdict != :agrees and @counts.has(verdict) { not @examples.is_empty() }
+  }
 
-pub fn Survey.new() -> Survey { Survey {} }
+pub fn Survey.new() -> Survey {
+  claim not result.has_difference()
+
+  Survey {}
+}
 
 // Elections are numbered from 1, in the order that they're added.
 pub fn Survey.add(edit self, rules: Rules, election: Election, description: Str) {
+  // A survey has a difference just when one of its audits does.
+  claim if succeeds {
+    @has_difference()
+      == ((old self).has_difference() or any Audit.of returned audit { not audit.agrees() })
+  }
+
   @elections += 1
   audit = Audit.of(rules, Totals.from_older_module(election)) catch NobodyQualifies(_) {
     @refused += 1
