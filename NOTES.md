@@ -12,6 +12,8 @@
   rest await the decision too. The decision itself is made outside this program.
 - **What if seats remain, and no party reaches the threshold?** No allocation could keep both rule 1
   and rule 3 below, so the election is refused.
+- **Is a refused election one side of a near tie?** Only at the compensation threshold, where one vote
+  decides whether anybody qualifies. Anywhere else, both sides have to be allocated.
 
 ## Rules that must always hold
 1. Awarded seats plus seats awaiting a tie decision equal the council's size.

@@ -3,9 +3,11 @@
 import ./election { Party }
 import ./election_rules { Rules }
 import ./fraction { Fraction }
-import ./totals { Totals }
+import ./totals { DistrictTotals, Totals }
 
 pub data Bid { party: Party, top: i128, bottom: i128 }
+
+pub fn Bid.exceeds(self, other: Bid) -> Bool { @top * other.bottom > other.top * @bottom }
 
 // `won` has each winner with the number of bids above its own, sorted by that and then by party.
 pub data Outcome { won: List<(Int, Party)>, tied: List<Party>, tied_seats: Int }
@@ -13,7 +15,7 @@ pub data Outcome { won: List<(Int, Party)>, tied: List<Party>, tied_seats: Int }
 fn contest(bids: [Bid], seats: Int) -> Outcome {
   var outcome = Outcome { won: [], tied: [], tied_seats: 0 }
   for bid in bids {
-    above = bids.count(other => other.top * bid.bottom > bid.top * other.bottom)
+    above = bids.count(other => other.exceeds(bid))
     level = bids.count(other => other.top * bid.bottom == bid.top * other.bottom)
     if above + level <= seats {
       outcome.won.push((above, bid.party))
@@ -35,8 +37,8 @@ pub fn takes_part(totals: Totals, party: Party, threshold: Fraction) -> Bool {
   votes > 0 and votes * threshold.bottom >= cast * threshold.top
 }
 
-pub fn district(rules: Rules, totals: Totals, at: Size) -> Outcome {
-  here = totals.districts[at]
+// Returns none if what the party has left of its quotas is less than the remainder.
+pub fn district_bid(rules: Rules, here: DistrictTotals, party: Party, held: Int) -> Bid? {
   cast = here.votes.sum()
   (quota_top, quota_bottom) = match rules.quota {
     :hare => (cast, Int(here.seats))
@@ -44,25 +46,27 @@ pub fn district(rules: Rules, totals: Totals, at: Size) -> Outcome {
     :droop => (cast / (here.seats + 1) + 1, 1)
   }
 
+  left = here.votes[party] * quota_bottom - held * quota_top
+  if left * rules.remainder.bottom < quota_top * rules.remainder.top { return none }
+  Bid { party, top: left, bottom: 1 }
+}
+
+pub fn district(rules: Rules, totals: Totals, at: Size) -> Outcome {
+  here = totals.districts[at]
   var bids = List<Bid>()
   for party, votes in here.votes {
     if votes == 0 or not takes_part(totals, party, rules.thresholds.district) { continue }
     for held in 0..here.seats {
-      left = votes * quota_bottom - held * quota_top
-      if left * rules.remainder.bottom >= quota_top * rules.remainder.top {
-        bids.push(Bid { party, top: left, bottom: 1 })
-      }
+      if district_bid(rules, here, party, held) is some(bid) { bids.push(bid) }
     }
   }
 
   contest(bids, here.seats)
 }
 
-// `held` is each party's district seats, after any ties have been decided.
-pub fn compensation(rules: Rules, totals: Totals, held: [Int]) -> Outcome {
-  seats = totals.council_seats - held.sum()
+pub fn compensation_bid(rules: Rules, totals: Totals, party: Party, held: Int) -> Bid {
   var divisors: List<Fraction> = rules.divisors.first.map(divisor => Fraction { ..divisor })
-  while divisors.size < totals.council_seats {
+  while divisors.size <= held {
     last = divisors[divisors.size - 1]
     step = rules.divisors.step
     divisors.push(
@@ -70,13 +74,19 @@ pub fn compensation(rules: Rules, totals: Totals, held: [Int]) -> Outcome {
     )
   }
 
-  power = rules.divisors.power
+  (divisor, power) = (divisors[held], rules.divisors.power)
+  top = raised(national(totals, party), power.bottom) * raised(divisor.bottom, power.top)
+  Bid { party, top, bottom: raised(divisor.top, power.top) }
+}
+
+// `held` is each party's district seats, after any ties have been decided.
+pub fn compensation(rules: Rules, totals: Totals, held: [Int]) -> Outcome {
+  seats = totals.council_seats - held.sum()
   var bids = List<Bid>()
   for party, skipped in held {
     if not takes_part(totals, party, rules.thresholds.compensation) { continue }
-    for divisor in divisors[skipped..skipped + seats] {
-      top = raised(national(totals, party), power.bottom) * raised(divisor.bottom, power.top)
-      bids.push(Bid { party, top, bottom: raised(divisor.top, power.top) })
+    for more in 0..seats {
+      bids.push(compensation_bid(rules, totals, party, skipped + more))
     }
   }
 

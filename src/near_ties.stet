@@ -14,15 +14,21 @@ pub fn build(rules: Rules, scale: Scale) -> List<NearTie> {
   for boundary in Boundary.up_to(scale.seats) {
     for total in boundary.close_totals(rules, scale.votes) {
       elections = boundary.elections(rules, total)
-
-      // Another rule may hide the boundary, as a threshold does when P1 is below it on both sides.
-      if winners(rules, elections[0]) != winners(rules, elections[elections.size - 1]) {
+      if decides_a_seat(boundary, rules, elections) {
         near_ties.push(NearTie { boundary, elections })
       }
     }
   }
 
   near_ties
+}
+
+// Another rule may hide the boundary, as a threshold does when P1 is below it on both sides. A
+// refused election decides nothing, unless it's refused because P1 is short of this very boundary.
+fn decides_a_seat(boundary: Boundary, rules: Rules, elections: [Totals]) -> Bool {
+  past = winners(rules, elections[elections.size - 1]) else return false
+  short = winners(rules, elections[0]) else return boundary is :compensation_threshold(_)
+  short != past
 }
 
 // Returns who wins each round's seats, whatever the order, or none if the election is refused.

@@ -1,6 +1,7 @@
 import ./election { Seats, Votes }
-import ./election_rules { Thresholds }
+import ./election_rules { QuotaFormula, Thresholds }
 import ./fraction { Fraction, Positive }
+import ./model
 import ./samples { Small, estonia }
 
 fn votes_at(boundary: Boundary, rules: Rules, scale: Scale) -> List<List<Votes>> {
@@ -46,6 +47,32 @@ test "a boundary that a threshold hides is left out" {
   expect votes_at(:divisors(1, 0), rules, Scale { seats: 2, votes: 1000 }).is_empty()
 }
 
+test "an election that's refused by another rule isn't one side of a near tie" {
+  // Only with 60% of the votes does a party qualify, and then it has no rival for a seat.
+  var rules = estonia()
+  rules.thresholds.compensation = Fraction { top: 3, bottom: 5 }
+  rules.divisors.first = [Fraction.whole(2), Fraction.whole(3)]
+  rules.divisors.power = Fraction.whole(1)
+  boundary = each(Boundary.divisors(1, 0), Boundary.divisors(0, 1))
+  expect votes_at(boundary, rules, Scale { seats: 2, votes: 100 }).is_empty()
+}
+
+test "a quota is left out if the election just short of it is refused" {
+  // With votes of 3, 3 and 1, nobody has the quota of 4, or half of the votes.
+  var rules = estonia()
+  rules.quota = :droop
+  rules.remainder = Fraction.whole(1)
+  rules.thresholds.compensation = Fraction { top: 1, bottom: 2 }
+  expect votes_at(:quota(1, 0), rules, Scale { seats: 1, votes: 8 }).is_empty()
+}
+
+test "a compensation threshold above a half is tried, though nobody qualifies just short of it" {
+  var rules = estonia()
+  rules.thresholds.compensation = Fraction { top: 11, bottom: 20 }
+  expect votes_at(:compensation_threshold(3), rules, Scale { seats: 3, votes: 100 })[..3]
+    == [[54, 46], [55, 45], [56, 44]]
+}
+
 test "with no threshold in the way, every quota and every pair of divisors gets a near tie" (
   small: Small,
 ) {
@@ -72,4 +99,74 @@ test "each near tie is a vote apart, and keeps to the scale" (
       expect totals.districts[0].votes == [start[0] + moved, start[1] - moved] + start[2..]
     }
   }
+}
+
+// Works out from the votes alone whether P1 has got as far as the boundary.
+fn has_reached(boundary: Boundary, rules: Rules, totals: Totals) -> Bool {
+  votes = totals.districts[0].votes
+  match boundary {
+    :district_threshold(_) => model.takes_part(totals, 0, rules.thresholds.district)
+    :compensation_threshold(_) => model.takes_part(totals, 0, rules.thresholds.compensation)
+    :quota(_, held) => model.district_bid(rules, totals.districts[0], 0, held) is not none
+    :last_district_seat(_) => votes[1..].any(rival => votes[0] >= rival)
+    :divisors(first, second) => not model.compensation_bid(rules, totals, 1, second)
+      .exceeds(model.compensation_bid(rules, totals, 0, first))
+  }
+}
+
+// Returns the model's winners in the district and in compensation, or none if it can't fill the
+// council.
+fn model_winners(rules: Rules, totals: Totals) -> (List<Party>, List<Party>)? {
+  district = model.district(rules, totals, 0)
+  in_district = district.won.map(((_, party)) => party).sorted()
+
+  // Here a district has all of the council's seats or none, so a tie in it leaves none over.
+  if district.tied_seats > 0 { return (in_district, []) }
+
+  held = List.filled_by(totals.parties.size, party => Int(in_district.count(each => each == party)))
+  compensation = model.compensation(rules, totals, held)
+  if in_district.size + compensation.won.size + compensation.tied_seats < totals.council_seats {
+    return none
+  }
+
+  (in_district, compensation.won.map(((_, party)) => party).sorted())
+}
+
+fn expect_real_near_ties(rules: Rules, scale: Scale) {
+  for near_tie in build(rules, scale) {
+    (boundary, elections) = (near_tie.boundary, near_tie.elections)
+    expect not has_reached(boundary, rules, elections[0])
+    expect elections[1..].all(totals => has_reached(boundary, rules, totals))
+
+    short = model_winners(rules, elections[0])
+    past = model_winners(rules, elections[elections.size - 1])
+    expect short != past and past is not none
+    expect short is not none or boundary is :compensation_threshold(_)
+  }
+}
+
+type Tenths = Int where 0 <= it <= 10
+type FewVotes = Int where 1 <= it <= 300  // The model's powers overflow with many more.
+
+test "the model finds each near tie's totals on both sides of its boundary, with different winners" (
+  small: Small,
+  district: Tenths,
+  compensation: Tenths,
+  seats: FewSeats,
+  votes: FewVotes,
+) {
+  var rules = small.rules()
+  rules.thresholds = Thresholds {
+    district: Fraction.reduced(district, 10),
+    compensation: Fraction.reduced(compensation, 10),
+  }
+
+  expect_real_near_ties(rules, Scale { seats, votes })
+}
+
+test "the same holds of the example rules, at each compensation threshold" {
+  var rules = estonia()
+  rules.thresholds.compensation = Fraction.reduced(each(0..=20), 20)
+  rules.quota = each(QuotaFormula.all)
+  expect_real_near_ties(rules, Scale { seats: 6, votes: each(7, 60, 299) })
 }
