@@ -1,18 +1,22 @@
 // The places where the rules turn on a single vote, and an election that puts two parties at each.
 // Each election has one district, in which votes move between the parties P1 and P2.
+part proofs/boundary
+
+import ./allocation { takes_part }
 import ./election { Seats, Votes }
 import ./election_rules { Rules }
 import ./figure { Figure }
 import ./fraction { Fraction, Positive, Share }
-import ./invention { party_names }
-import ./method { Method, quota_for, quotient }
+import ./invention { CouncilSize, party_names }
+import ./method { Method, exact_quota, exact_quotas_left, exact_quotient, quota_for, quotient }
+import ./ratio { Ratio }
 import ./splits { Split, around, closest }
 import ./totals { DistrictTotals, Totals }
 
 pub type Boundary =
   | district_threshold(seats: Seats)
   | compensation_threshold(seats: Seats)
-  | quota(seats: Seats, held: Seats)  // P1 has just enough left for one more district seat.
+  | quota(seats: CouncilSize, held: Seats)  // P1 has just enough left for one more district seat.
   | last_district_seat(seats: Seats)  // There's one party more than seats, and all are level.
   | divisors(first_held: Seats, second_held: Seats)  // P1 and P2 are level for the last seat.
 
@@ -45,14 +49,70 @@ pub fn Boundary.description(self) -> Text {
   }
 }
 
+// Whether P1 is on the boundary or past it, by the same rules that the allocation is proved to
+// follow.
+pub spec fn Boundary.is_reached_in(self, totals: Totals, rules: Rules) -> Bool {
+  district = totals.districts.first() else return false
+  (own, rival) = (district.votes.get(0) else 0, district.votes.get(1) else 0)
+  match self {
+    :district_threshold(_) => takes_part(0, rules.thresholds.district, totals)
+    :compensation_threshold(_) => takes_part(0, rules.thresholds.compensation, totals)
+    :quota(_, held) => {
+      quota = exact_quota(rules.quota, district.votes.sum(), district.seats)
+      has_remainder(own, held, quota, rules)
+    }
+    :last_district_seat(_) => own >= rival
+    :divisors(first, second) => not exact_quotient(rival, second, rules.divisors)
+      .exceeds(exact_quotient(own, first, rules.divisors))
+  }
+}
+
+spec fn has_remainder(votes: Int, held: Int, quota: Ratio, rules: Rules) -> Bool {
+  not Ratio.of(rules.remainder).exceeds(exact_quotas_left(votes, held, quota))
+}
+
+// Whether two elections differ only in that one vote has moved from P2 to P1.
+pub spec fn moves_one_vote(earlier: Totals, later: Totals) -> Bool {
+  earlier.council_seats == later.council_seats
+    and earlier.districts is [from]
+    and later.districts is [to]
+    and from.seats == to.seats
+    and from.quota is none
+    and to.quota is none
+    and from.votes.size == to.votes.size >= 2
+    and to.votes[0] == from.votes[0] + 1
+    and to.votes[1] == from.votes[1] - 1
+    and to.votes[2..] == from.votes[2..]
+}
+
+// Whether the elections are a vote apart, and the first vote that moves takes P1 to the boundary.
+pub spec fn Boundary.is_crossed_by(self, elections: [Totals], rules: Rules) -> Bool {
+  opaque
+
+  elections.size >= 2
+    and (every at in 1..elections.size { moves_one_vote(elections[at - 1], elections[at]) })
+    and not @is_reached_in(elections[0], rules)
+    and @is_reached_in(elections[1], rules)
+}
+
 // Says whether P1 is short of the boundary, on it or past it, as splits.stet describes.
 fn Boundary.side(self, rules: Rules, split: Split) -> Int {
+  claim (result >= 0) == @is_met_by(split, rules)
+
   rest = split.total - split.votes
   match self {
     :district_threshold(_) => compare_share(split, rules.thresholds.district)
     :compensation_threshold(_) => compare_share(split, rules.thresholds.compensation)
     :quota(seats, held) => {
-      method = Method.quotas(quota_for(rules.quota, split.total, seats), rules.remainder)
+      quota = quota_for(rules.quota, split.total, seats)
+      proof same_remainder(
+        split.votes,
+        held,
+        Ratio.of(quota),
+        exact_quota(rules.quota, split.total, seats),
+        rules,
+      )
+      method = Method.quotas(quota, rules.remainder)
       left = method.figure(split.votes, held) else return -1
       left.compare(Figure.of(rules.remainder))
     }
@@ -103,25 +163,47 @@ fn Boundary.closest_multiples(
 
 // Returns the elections around the boundary, each of which moves one more vote from P2 to P1.
 pub fn Boundary.elections(self, rules: Rules, total: Positive) -> List<Totals> {
+  claim if result.size >= 2 { @is_crossed_by(result, rules) }
+
   splits = around(total, split => @side(rules, split))
+
+  // A proof can't tell that a closure's call returned, so this repeats one of the search's calls.
+  if splits.size >= 2 { _ = @side(rules, splits[1]) }
+
+  prove splits[0].votes == 0 or not @is_met_by(splits[0], rules)
+  prove if splits.size >= 2 { @is_met_by(splits[1], rules) }
+  others: List<Votes> = match self {
+    :quota(seats, held) => wasted_votes(rules, seats, held, splits[splits.size - 1])
+    :last_district_seat(seats) => List.filled(seats - 1, total / 2)
+    :district_threshold(_) | :compensation_threshold(_) | :divisors(_, _) => []
+  }
+
+  elections = splits.map(split => @election(split, others))
+  prove every at, split in splits { @is_election_at(split, others, elections[at]) }
+  prove every at in 1..elections.size { moves_one_vote(elections[at - 1], elections[at]) }
+  prove if splits.size >= 2 {
+    not @is_reached_in(elections[0], rules) and @is_reached_in(elections[1], rules)
+  } by {
+    reached_if_met(self, rules, splits[0], others, elections[0])
+    reached_if_met(self, rules, splits[1], others, elections[1])
+  }
+
+  elections
+}
+
+// `others` has the votes of the parties after P1 and P2.
+fn Boundary.election(self, split: Split, others: [Votes]) -> Totals {
+  claim @is_election_at(split, others, result)
+
+  votes = split.pair() + copy others
   match self {
-    :district_threshold(seats) => splits.map(split => one_district(seats, seats, split.pair()))
-    :compensation_threshold(seats) => splits.map(split => one_district(seats, 0, split.pair()))
-    :quota(seats, held) => {
-      wasted = wasted_votes(rules, seats, held, splits[splits.size - 1])
-      splits.map(split => {
-        rival = split.total - split.votes - wasted.sum()
-        one_district(seats, seats, [split.votes, rival] + copy wasted)
-      })
-    }
-    :last_district_seat(seats) => {
-      others = List<Votes>.filled(seats - 1, total / 2)
-      splits.map(split => one_district(seats, seats, split.pair() + copy others))
-    }
+    :district_threshold(seats) | :last_district_seat(seats) => one_district(seats, seats, votes)
+    :compensation_threshold(seats) => one_district(seats, 0, votes)
+    :quota(seats, _) =>
+      one_district(seats, seats, [split.votes, votes[1] - others.sum()] + copy others)
 
     // Each party's earlier divisors beat the two that are level, so those contest the last seat.
-    :divisors(first, second) =>
-      splits.map(split => one_district(first + second + 1, 0, split.pair()))
+    :divisors(first, second) => one_district(first + second + 1, 0, votes)
   }
 }
 

@@ -10,6 +10,8 @@ import ./totals { Totals }
 pub data NearTie { boundary: Boundary, elections: List<Totals> }
 
 pub fn build(rules: Rules, scale: Scale) -> List<NearTie> {
+  claim every near_tie in result { near_tie.boundary.is_crossed_by(near_tie.elections, rules) }
+
   var near_ties = List<NearTie>()
   for boundary in Boundary.up_to(scale.seats) {
     for total in boundary.close_totals(rules, scale.votes) {
@@ -26,6 +28,8 @@ pub fn build(rules: Rules, scale: Scale) -> List<NearTie> {
 // Another rule may hide the boundary, as a threshold does when P1 is below it on both sides. A
 // refused election decides nothing, unless it's refused because P1 is short of this very boundary.
 fn decides_a_seat(boundary: Boundary, rules: Rules, elections: [Totals]) -> Bool {
+  claim if result { elections.size >= 2 }
+
   past = winners(rules, elections[elections.size - 1]) else return false
   short = winners(rules, elections[0]) else return boundary is :compensation_threshold(_)
   short != past

@@ -13,6 +13,11 @@ pub fn Split.pair(self) -> List<Whole> { [@votes, @total - @votes] }
 // Returns the splits of this total that are just short of the boundary, on it and just past it, as
 // far as they exist. Each has one more vote than the one before.
 pub fn around(total: Positive, side: fn(Split) -> Int) -> List<Split> {
+  claim result.size > 0
+  claim every at, split in result { split.total == total and split.votes == result[0].votes + at }
+  claim result[0].votes == 0 or side(result[0]) < 0
+  claim if result.size > 1 { side(result[1]) >= 0 }
+
   var votes = last_where(0, total, each => side(Split { votes: each, total }) < 0)
   var splits: List<Split> = [Split { votes, total }]
   while votes < total and side(Split { votes, total }) <= 0 {
@@ -58,8 +63,14 @@ fn Split.toward(self, other: Split, limit: Positive, is_allowed: fn(Split) -> Bo
 // Returns the last number up to `high` that passes the test, or `low` if none after it does. Once
 // a number fails the test, all higher ones have to.
 fn last_where(low: Whole, high: Whole, passes: fn(Whole) -> Bool) -> Whole {
+  claim result == low or (low < result <= high and passes(result))
+  claim if result < high { not passes(result + 1) }
+
   var last = low, most = high
   while last < most {
+    invariant last == low or (low < last <= most and passes(last))
+    invariant most <= high and (most == high or (last <= most and not passes(most + 1)))
+
     middle = most - (most - last) / 2
     if passes(middle) { last = middle } else { most = middle - 1 }
   }
