@@ -1,6 +1,6 @@
 // One round of an allocation: a district, or the compensation round. Both give each seat in turn to
 // the party with the highest figure.
-part proofs/round
+part proofs/round, proofs/round_order
 
 import ./election { Party, Seats, Votes }
 import ./figure { Figure, highest, is_highest }
@@ -151,6 +151,41 @@ pub proof fn nobody_is_passed_over(round: Round, award: Award, entrant: Entrant)
 pub spec fn Contest.beats(self, award: Award, entrant: Entrant, awards: [Award]) -> Bool {
   @method.exact_figure(award.winner.votes, award.winner.held) is some(winning)
     and not (@figure_after(entrant, awards) is some(next) and not winning.exceeds(next))
+}
+
+// All that a round may know of an entrant. It leaves out both the party and its place in the list.
+pub spec data Position { votes: Int, held: Int, is_undecided: Bool }
+
+pub spec fn Contest.position_of(self, entrant: Entrant) -> Position {
+  Position { votes: entrant.votes, held: entrant.held, is_undecided: @undecided.has(entrant.party) }
+}
+
+// Whether two contests are the same, but for the parties' numbers and their order.
+pub spec fn Contest.is_shuffle_of(self, other: Contest) -> Bool {
+  @seats == other.seats
+    and @method == other.method
+    and is_permutation(
+      @entrants.map(entrant => @position_of(entrant)),
+      other.entrants.map(entrant => other.position_of(entrant)),
+    )
+}
+
+pub spec fn Round.is_waiting_on(self, party: Party) -> Bool {
+  @waiting is some(waiting) and any leader in waiting.leaders { leader.party == party }
+}
+
+// However its entrants are shuffled, a round gives each the same seats, and names it in the same
+// tie.
+pub proof fn order_settles_nothing(first: Round, second: Round, one: Entrant, twin: Entrant) {
+  require first.contest.is_shuffle_of(second.contest)
+  require first.contest.entrants.has(one), second.contest.entrants.has(twin)
+  require first.contest.position_of(one) == second.contest.position_of(twin)
+  claim one.held_after(first.awards) == twin.held_after(second.awards)
+  claim first.is_waiting_on(one.party) == second.is_waiting_on(twin.party)
+  claim first.seats_waiting() == second.seats_waiting()
+
+  end_level(first, second)
+  wait_alike(first, second, one, twin)
 }
 
 // Gives out as many of the contest's seats as the figures decide.
