@@ -1,6 +1,7 @@
 import ./fraction { Fraction }
+import ./invention { Scale, invent }
 import ./older { Older }
-import ./samples { estonia, totals_of }
+import ./samples { Small, estonia, totals_of }
 
 test "a remainder of exactly three quarters is lost to rounding" {
   audit = Audit.of(estonia(), totals_of(7, [(7, [506, 1000, 518])]))
@@ -46,4 +47,19 @@ test "of parties that win together, only those still due a seat are named" {
   expect Audit.of(estonia(), totals_of(2, [(0, [5, 5])]))
     .report()
     .contains("exact:  B (5 / 1^0.9)\n")
+}
+
+// A rule that older.py passed on wrongly would be reported as the older module's mistake.
+test "far from any tie, the two agree under every kind of rule" (small: Small) {
+  for number in 1..=6 {
+    election = invent(Scale { seats: 31, votes: 1_000_000_000_000 }, 1, number)
+    audit = Audit.of(
+      small.rules(),
+      Totals.from_older_module(election),
+    ) catch allocation.NobodyQualifies(_) {
+      continue
+    }
+
+    expect audit.verdict() == :agrees
+  }
 }

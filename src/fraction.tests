@@ -22,3 +22,14 @@ test "a fraction reads back with the same value" (fraction: Fraction) {
   again = Fraction.read("{fraction}") else panic("it should read back")
   expect i128(again.top) * fraction.bottom == i128(fraction.top) * again.bottom
 }
+
+type Places = Int where 1 <= it <= 16
+type Digits = Int where 0 <= it < 1_000_000_000_000_000_000
+
+test "a decimal or a percentage has just the value of its digits" (digits: Digits, places: Places) {
+  (suffix, unit) = each(("", 1), ("%", 100))
+  scale = 10.pow(places)
+  found = Fraction.read("{digits / scale}.{(digits % scale).zero_pad(places)}{suffix}")
+    else panic("it should be read")
+  expect i128(found.top) * scale * unit == i128(digits) * found.bottom
+}
