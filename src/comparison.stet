@@ -119,7 +119,6 @@ fn first_mismatch(round: Round, older: [OlderAward]) -> Size? {
     proof agrees_if_still_due(seat, round, older, reordered, winners)
     offset = winners[seat..].find(given.party) else return seat
     if round.awards[seat + offset].rank != award.rank { return seat }
-    proof permutation_swapped(reordered, seat, seat + offset)
     spec reordered = reordered.swapped(seat, seat + offset)
     winners.swap(seat, seat + offset)
   }

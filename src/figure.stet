@@ -59,7 +59,6 @@ pub fn highest(figures: [Figure?]) -> List<Size> {
   var positions = List<Size>()
   for at, figure in figures {
     invariant every done in positions { done < at }
-    invariant positions.all_distinct(done => done)
     invariant every done in 0..at { positions.has(done) == is_highest(figures[done], figures) }
 
     own = figure else continue

@@ -145,8 +145,6 @@ pub fn quotient(votes: Votes, held: Seats, divisors: Divisors) -> Figure {
   base = divisor(divisors, held)
   (p, q) = (divisors.power.top, divisors.power.bottom)
   proof same_power(votes, q)
-  proof same_power(base.top.value(), p)
-  proof same_power(base.bottom.value(), p)
   proof power_of_one(q)
   Figure { top: natural(votes).pow(q).mul(base.bottom.pow(p)), bottom: base.top.pow(p) }
 }

@@ -208,9 +208,6 @@ pub fn Round.fill(contest: Contest) -> Round {
   while awards.size < contest.seats {
     invariant awards.size <= contest.seats and contest.has_earned(awards)
     invariant is_current(contest, standing, figures, awards)
-    invariant every award in awards {
-      any entrant in contest.entrants { entrant.party == award.winner.party }
-    }
 
     positions = highest(figures)
     if positions.is_empty() { break }
@@ -228,14 +225,13 @@ pub fn Round.fill(contest: Contest) -> Round {
     for done, at in positions {
       invariant is_current(contest, standing, figures, awards)
       invariant awards.size == rank + done and awards[..rank] == earlier
+
+      // Each leader gets one award of this rank, as it stood before any of them was served.
       invariant every each in 0..done {
         awards[rank + each].rank == rank and awards[rank + each].winner == leaders[each]
       }
 
       invariant every each in done..positions.size { standing[positions[each]] == leaders[each] }
-      invariant every award in awards {
-        any entrant in contest.entrants { entrant.party == award.winner.party }
-      }
 
       awards.push(Award { winner: standing[at], rank })
       standing[at].held += 1

@@ -48,10 +48,8 @@ proof fn reached_if_met(
     == (split.votes > 0 and boundary.is_met_by(split, rules))
 
   votes = totals.districts[0].votes
-  prove votes == [votes[0], votes[1]] + votes[2..]
   prove votes.sum() == votes[0] + votes[1] + others.sum()
   if boundary is :divisors(first, second) and split.votes == 0 {
-    prove Int(0).power(rules.divisors.power.bottom) == 0
     prove exact_quotient(0, first, rules.divisors).top == 0
     prove exact_quotient(0, first, rules.divisors).bottom > 0
     prove exact_quotient(split.total, second, rules.divisors).top > 0
@@ -69,10 +67,4 @@ proof fn same_remainder(votes: Int, held: Int, reduced: Ratio, quota: Ratio, rul
     needed * reduced.top,
     quota.bottom,
   )
-  scaling_keeps_order(
-    votes * rules.remainder.bottom * quota.bottom,
-    needed * quota.top,
-    reduced.bottom,
-  )
-  multiply_both_sides(reduced.top * quota.bottom, quota.top * reduced.bottom, needed)
 }

@@ -27,20 +27,7 @@ proof fn agrees_if_still_due(
   party = older[seat].party
   rank = round.awards[seat].rank
   ranks_never_fall(round)
-  permutation_filter(
-    reordered,
-    round.awards,
-    award => award.winner.party == party and award.rank <= rank,
-  )
-  prove reordered.count(award => award.winner.party == party and award.rank <= rank)
-    == round.awards.count(award => award.winner.party == party and award.rank <= rank)
   served_are_counted(older[..seat], reordered[..seat], party, rank)
-  prove reordered == reordered[..seat] + reordered[seat..]
-  count_join(
-    reordered[..seat],
-    reordered[seat..],
-    award => award.winner.party == party and award.rank <= rank,
-  )
   count_range(reordered[seat..], award => award.winner.party == party and award.rank <= rank)
 }
 

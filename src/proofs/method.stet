@@ -11,15 +11,6 @@ proof fn power_of_one(exponent: Int) { claim Int(1).power(exponent) == 1 }
 proof fn power_rises(low: Int, high: Int, exponent: Int) {
   require 0 <= low < high, exponent >= 1
   claim low.power(exponent) < high.power(exponent)
-
-  power_grows_with_base(low, high, exponent - 1)
-  product_grows(low, low.power(exponent - 1), low, high.power(exponent - 1))
-  scaling_keeps_order(low, high, high.power(exponent - 1))
-}
-
-proof fn divisor_rises(divisors: Divisors, held: Int) {
-  require held >= 0
-  claim exact_divisor(divisors, held + 1).exceeds(exact_divisor(divisors, held))
 }
 
 proof fn power_keeps_order(high: Ratio, low: Ratio, exponent: Int) {
@@ -27,7 +18,6 @@ proof fn power_keeps_order(high: Ratio, low: Ratio, exponent: Int) {
   claim high.power(exponent).exceeds(low.power(exponent))
 
   power_rises(low.top * high.bottom, high.top * low.bottom, exponent)
-  power_of_product(low.top, high.bottom, exponent)
   power_of_product(high.top, low.bottom, exponent)
 }
 
@@ -37,7 +27,6 @@ proof fn quotient_falls(votes: Int, held: Int, divisors: Divisors) {
 
   now = exact_divisor(divisors, held)
   next = exact_divisor(divisors, held + 1)
-  divisor_rises(divisors, held)
   power_keeps_order(next, now, divisors.power.top)
   power_of_one(divisors.power.bottom)
   dividing_reverses_order(

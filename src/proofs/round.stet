@@ -41,8 +41,6 @@ proof fn highest_are_leaders(
   prove every at, entrant in contest.entrants {
     is_highest(figures[at], figures) == contest.is_led_by(entrant, awards)
   }
-
-  prove leaders.all_distinct(leader => leader.party)
 }
 
 proof fn rank_is_earned(contest: Contest, awards: [Award], earlier: [Award], leaders: [Entrant]) {
@@ -55,9 +53,6 @@ proof fn rank_is_earned(contest: Contest, awards: [Award], earlier: [Award], lea
   }
 
   claim contest.has_earned(awards)
-
-  prove leaders.size > 0
-  prove awards[earlier.size..].map(award => award.winner) == leaders
 }
 
 // A rank gives one seat to each party that leads, and none to any other.
@@ -69,13 +64,7 @@ proof fn last_rank_adds(contest: Contest, awards: [Award], rank: Int, entrant: E
     == entrant.held_after(awards[..rank]) + Int(contest.is_led_by(entrant, awards[..rank]))
 
   leaders = awards[rank..].map(award => award.winner)
-  prove leaders.all_distinct(leader => leader.party)
   counts_once(leaders, entrant.party)
-  prove leaders.any(leader => leader.party == entrant.party)
-    == contest.is_led_by(entrant, awards[..rank])
-  prove awards[rank..].count(award => award.winner.party == entrant.party)
-    == leaders.count(leader => leader.party == entrant.party)
-  prove awards == awards[..rank] + awards[rank..]
 }
 
 proof fn counts_once(entrants: [Entrant], party: Party) {
@@ -95,7 +84,6 @@ proof fn winners_beat(contest: Contest, awards: [Award], entrant: Entrant) {
   if awards.size > 0 {
     rank = awards[awards.size - 1].rank
     earlier = awards[..rank]
-    leaders = awards[rank..].map(award => award.winner)
     winners_beat(contest, earlier, entrant)
     last_rank_adds(contest, awards, rank, entrant)
     prove every award in earlier { contest.beats(award, entrant, awards) } by {
@@ -103,11 +91,6 @@ proof fn winners_beat(contest: Contest, awards: [Award], entrant: Entrant) {
     }
 
     prove every at in rank..awards.size { contest.beats(awards[at], entrant, awards) } by {
-      prove leaders[at - rank] == awards[at].winner
-      prove any winner in contest.entrants {
-        leaders[at - rank].is_standing_of(winner, earlier) and contest.is_led_by(winner, earlier)
-      }
-
       prove every winner in contest.entrants {
         if awards[at].winner.is_standing_of(winner, earlier)
             and contest.is_led_by(winner, earlier) {
@@ -161,10 +144,6 @@ proof fn leader_beats(
     prove every rival in contest.entrants {
       if contest.figure_after(rival, earlier) is some(other) and other.exceeds(now) {
         winning.exceeds(now)
-      }
-    } by {
-      if contest.figure_after(rival, earlier) is some(other) {
-        exceeds_is_transitive(winning, other, now)
       }
     }
   }

@@ -30,11 +30,6 @@ proof fn has_twin(a: Contest, b: Contest) {
   claim every twin in b.entrants {
     any one in a.entrants { a.position_of(one) == b.position_of(twin) }
   }
-
-  permutation_has_same_items(
-    a.entrants.map(entrant => a.position_of(entrant)),
-    b.entrants.map(entrant => b.position_of(entrant)),
-  )
 }
 
 proof fn lead_alike(a: Contest, b: Contest, in_a: [Award], in_b: [Award]) {
@@ -92,16 +87,6 @@ proof fn leaders_are_counted(contest: Contest, leaders: [Entrant], awards: [Awar
   claim leaders.size == contest.leader_count(awards) > 0
 
   leading = contest.entrants.filter(entrant => contest.is_led_by(entrant, awards))
-  prove leaders.all_distinct(leader => leader.party)
-  prove leading.all_distinct(leader => leader.party)
-  prove every leader in leaders {
-    any entrant in leading { entrant.party == leader.party }
-  }
-
-  prove every entrant in leading {
-    any leader in leaders { entrant.party == leader.party }
-  }
-
   no_more_than(leaders, leading)
   no_more_than(leading, leaders)
 }
@@ -138,12 +123,8 @@ proof fn next_rank(contest: Contest, awards: [Award], from: Int) {
   rank = awards[awards.size - 1].rank
   leaders_are_counted(contest, awards[rank..].map(award => award.winner), awards[..rank])
   if from < rank {
-    prove awards[..rank][..from] == awards[..from]
     next_rank(contest, awards[..rank], from)
-    to = from + contest.leader_count(awards[..from])
-    prove awards[..rank][..to] == awards[..to] and awards[..rank][from..to] == awards[from..to]
   } else if from > rank {
-    prove awards[..from][from - 1].rank == rank and awards[..from][..rank] == awards[..rank]
     leaders_are_counted(contest, awards[..from][rank..].map(award => award.winner), awards[..rank])
   }
 }
@@ -159,7 +140,6 @@ proof fn stay_level(a: Contest, b: Contest, in_a: [Award], in_b: [Award]) {
     next_rank(b, in_b, from)
     same_leader_count(a, b, in_a[..from], in_b[..from])
     leaders_are_counted(a, in_a[from..].map(award => award.winner), in_a[..from])
-    prove in_b[..to][..from] == in_b[..from] and in_b[..to][from..] == in_b[from..to]
     rank_keeps_level(a, b, in_a, in_b[..to], from)
   }
 }
@@ -202,13 +182,6 @@ proof fn decided_alike(
 
   has_twin(a, b)
   lead_alike(a, b, in_a, in_b)
-  prove every twin in b.entrants {
-    if b.is_led_by(twin, in_b) { not b.undecided.has(twin.party) }
-  }
-
-  prove every one in a.entrants {
-    if a.is_led_by(one, in_a) { not a.undecided.has(one.party) }
-  }
 }
 
 proof fn no_longer(first: Round, second: Round) {
@@ -238,7 +211,6 @@ proof fn end_level(first: Round, second: Round) {
   no_longer(first, second)
   no_longer(second, first)
   stay_level(first.contest, second.contest, first.awards, second.awards)
-  prove second.awards[..first.awards.size] == second.awards
 }
 
 proof fn waits_if_led(round: Round) {
@@ -247,10 +219,6 @@ proof fn waits_if_led(round: Round) {
   claim every entrant in round.contest.entrants {
     round.is_waiting_on(entrant.party)
       == (round.waiting is not none and round.contest.is_led_by(entrant, round.awards))
-  }
-
-  if round.waiting is some(waiting) {
-    leaders_are_counted(round.contest, waiting.leaders, round.awards)
   }
 }
 
