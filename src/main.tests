@@ -57,6 +57,23 @@ test "compare exits with 0 if every award agrees, and with 1 if not" with scenar
   })
 }
 
+test "seats that the older module gives when nobody qualifies are a difference" with scenarios {
+  with_tool(() => {
+    // Each party has half of the votes, and as a float this threshold is a half too.
+    write_file("majority", estonia.replace("5%", "0.500000000000000001"))
+    compared = run_command("compare majority tie")
+    expect compared.exit_code == 1 and compared.stdout == """
+      The first award that differs is seat 1 in compensation.
+        older:  B (float 5)
+        exact:  no award
+        effect: the parties end up with different seats
+          B: older 1, exact 0
+        also:   1 seat can't be filled, as no party reaches the compensation threshold
+
+      """
+  })
+}
+
 test "a failure of the older module exits with 3" with scenarios {
   with_tool(() => {
     write_file("steep", estonia.replace("0.9", "1000"))
