@@ -1,5 +1,5 @@
 // One election, allocated both ways, and a report of how the two compare.
-import ./allocation { Allocation, allocate }
+import ./allocation { Allocation, NobodyQualifies, allocate }
 import ./allocation_report { entrant_list, seat_count }
 import ./comparison { Difference, every_award_agrees, first_difference }
 import ./election { Party }
@@ -36,6 +36,13 @@ pub fn Audit.of(rules: Rules, totals: Totals) -> Audit {
 
   claim if succeeds {
     last Older.allocate returned answer and identical(answer, result.older)
+  }
+
+  // A refusal never hides a difference.
+  claim if fails NobodyQualifies(_) {
+    last Older.allocate returned answer and any first_difference(exact, older) returned _ {
+      exact.follows(rules, totals) and identical(older, answer) and every_award_agrees(exact, older)
+    }
   }
 
   exact = allocate(rules, totals)

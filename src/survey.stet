@@ -5,6 +5,7 @@ import ./allocation { NobodyQualifies }
 import ./audit { Audit, Verdict }
 import ./election { Election }
 import ./election_rules { Rules }
+import ./older { Older }
 import ./totals { Totals }
 
 pub type Survey {
@@ -26,6 +27,9 @@ pub fn Survey.new() -> Survey {
 
 // Elections are numbered from 1, in the order that they're added.
 pub fn Survey.add(edit self, rules: Rules, election: Election, description: Str) {
+  // No election is passed over without asking the older module.
+  claim if succeeds { Older.allocate returned _ }
+
   // A survey has a difference just when one of its audits does.
   claim if succeeds {
     @has_difference()
