@@ -11,7 +11,8 @@
   So compensation seats are awarded only until a party in such a tie has the highest figure, and the
   rest await the decision too. The decision itself is made outside this program.
 - **What if seats remain, and no party reaches the threshold?** No allocation could keep both rule 1
-  and rule 3 below, so the election is refused.
+  and rule 3 below, so the election is refused. The older module is still compared with the rounds
+  as far as they go, and a difference is reported in place of the refusal.
 - **Is a refused election one side of a near tie?** Only at the compensation threshold, where one vote
   decides whether anybody qualifies. Anywhere else, both sides have to be allocated.
 
@@ -32,7 +33,7 @@
 - Parties with equal figures win together if there's a seat for each. That isn't a tie to decide,
   and the older module may award those seats in any order.
 - The older module gives a tied seat to the party that's listed first, so every tie is a difference.
-- `invent` and `near-ties` count the elections that have to be refused, and fail if that's all of them.
+- `invent` and `near-ties` count the refused elections that have no difference, and fail if that's all of them.
 - A party that a polling station leaves out has no votes there. A party that isn't listed is refused,
   as are unknown or repeated fields, names with control characters, and names that differ only in case.
 - An election's votes have to add up to less than 2^63, and a number in the rules may have 18 digits.

@@ -29,6 +29,11 @@ pub fn Allocation.seats_waiting(self) -> Seats {
   @districts.sum(round => round.seats_waiting()) + @compensation.seats_waiting()
 }
 
+// Returns the seats that are neither awarded nor waiting, since no party may have them.
+pub fn Allocation.seats_unfilled(self) -> Int {
+  @compensation.contest.seats - @compensation.awards.size - @compensation.seats_waiting()
+}
+
 pub fn Allocation.district_seats_won(self, party: Party) -> Seats { seats_won(@districts, party) }
 
 spec fn awarded_in(allocation: Allocation) -> Int {
@@ -53,6 +58,12 @@ pub spec fn takes_part(party: Party, threshold: Share, totals: Totals) -> Bool {
   party < totals.parties.size
     and votes_of(party, totals) > 0
     and not is_below(threshold, party, totals)
+}
+
+spec fn nobody_qualifies(rules: Rules, totals: Totals) -> Bool {
+  every party in 0..totals.parties.size {
+    votes_of(party, totals) == 0 or is_below(rules.thresholds.compensation, party, totals)
+  }
 }
 
 // Whether the entrants are all of the parties that reach the threshold, and no others.
@@ -147,9 +158,21 @@ pub fn allocate(rules: Rules, totals: Totals) -> Allocation {
   }
 
   // An election is refused only if no party could take a compensation seat.
-  claim if fails {
-    every party in 0..totals.parties.size {
-      votes_of(party, totals) == 0 or is_below(rules.thresholds.compensation, party, totals)
+  claim if fails { nobody_qualifies(rules, totals) }
+
+  allocation = hold_rounds(rules, totals)
+  if allocation.seats_unfilled() > 0 { fail NobodyQualifies {} }
+  allocation
+}
+
+// Holds every round, even in an election that has to be refused, whose last seats stay unfilled.
+pub fn hold_rounds(rules: Rules, totals: Totals) -> Allocation {
+  claim result.follows(rules, totals)
+  claim awarded_in(result) + waiting_in(result) + result.seats_unfilled() == totals.council_seats
+  claim if result.seats_unfilled() > 0 { nobody_qualifies(rules, totals) }
+  claim every party: Party {
+    if is_below(rules.thresholds.compensation, party, totals) {
+      not result.compensation.involves(party)
     }
   }
 
@@ -159,10 +182,8 @@ pub fn allocate(rules: Rules, totals: Totals) -> Allocation {
     - districts.sum(round => round.awards.size)
     - districts.sum(round => round.seats_waiting())
 
-  parties = qualified(totals, rules.thresholds.compensation)
-  if remaining > 0 and parties.is_empty() { fail NobodyQualifies {} }
-
   // A party skips one divisor for each seat that it won in a district.
+  parties = qualified(totals, rules.thresholds.compensation)
   entrants = parties.map(party => {
     Entrant { party, votes: totals.votes_for(party), held: seats_won(districts, party) }
   })

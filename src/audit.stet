@@ -1,5 +1,5 @@
 // One election, allocated both ways, and a report of how the two compare.
-import ./allocation { Allocation, NobodyQualifies, allocate }
+import ./allocation { Allocation, NobodyQualifies, hold_rounds }
 import ./allocation_report { entrant_list, seat_count }
 import ./comparison { Difference, every_award_agrees, first_difference }
 import ./election { Party }
@@ -38,6 +38,9 @@ pub fn Audit.of(rules: Rules, totals: Totals) -> Audit {
     last Older.allocate returned answer and identical(answer, result.older)
   }
 
+  // A council that's left short of seats is never passed as correct.
+  claim if succeeds and result.agrees() { result.exact.seats_unfilled() == 0 }
+
   // A refusal never hides a difference.
   claim if fails NobodyQualifies(_) {
     last Older.allocate returned answer and any first_difference(exact, older) returned _ {
@@ -45,9 +48,10 @@ pub fn Audit.of(rules: Rules, totals: Totals) -> Audit {
     }
   }
 
-  exact = allocate(rules, totals)
+  exact = hold_rounds(rules, totals)
   older = OlderAllocation.of(rules, totals)
   difference = first_difference(exact, older)
+  if difference is none and exact.seats_unfilled() > 0 { fail NobodyQualifies {} }
   Audit { totals, exact, older, difference }
 }
 
@@ -113,6 +117,11 @@ pub fn Audit.report(self) -> Text {
   text.add("  exact:  {@exact_line(difference)}\n")
   text.add("  effect: {@verdict().description}\n")
   for line in @changed_seats() { text.add("    {line}\n") }
+  if @exact.seats_unfilled() > 0 {
+    seats = seat_count(@exact.seats_unfilled())
+    text.add("  also:   {seats} can't be filled, as no party reaches the compensation threshold\n")
+  }
+
   text
 }
 

@@ -41,6 +41,21 @@ test "a tie that the older module settles is a difference" {
     """
 }
 
+test "if nobody qualifies, an election is refused only once its districts agree too" {
+  var rules = estonia()
+  rules.thresholds.compensation = Fraction { top: 3, bottom: 5 }
+  expect Audit.of(rules, totals_of(8, [(7, [507, 999, 518])])) fails NobodyQualifies {}
+  expect Audit.of(rules, totals_of(8, [(7, [506, 1000, 518])])).report() == """
+    The first award that differs is seat 7 in district 1.
+      older:  no award
+      exact:  A (506 / (2024/7) - 1)
+      effect: the parties end up with different seats
+        A: older 1, exact 2
+      also:   1 seat can't be filled, as no party reaches the compensation threshold
+
+    """
+}
+
 test "of parties that win together, only those still due a seat are named" {
   first = OlderAward { party: 0, figure: 5.0 }
   Older.allocate.answer_next(OlderAllocation { districts: [[]], compensation: [first, first] })

@@ -80,10 +80,10 @@ fn show(election: Election) -> Report {
   Report { text: "{json.pretty(json.encode(election))}\n", needs_attention: false }
 }
 
-// A survey that compared nothing mustn't look like one that found nothing.
+// A survey that allocated nothing mustn't look like one that found nothing.
 fn summarize(survey: Survey) -> Report {
-  if not survey.has_compared_any() {
-    fail BadInput { message: "these rules and options give no election that can be compared" }
+  if not survey.has_allocated_any() {
+    fail BadInput { message: "these rules and options give no election that can be allocated" }
   }
 
   Report { text: survey.report(), needs_attention: survey.has_difference() }

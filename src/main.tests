@@ -105,7 +105,7 @@ test "invent exits with 0 only if it compared some elections, and all agreed" wi
 
     write_file("strict", estonia.replace("5%", "100%"))
     expect run_command("invent strict --count 20 --votes 1000000000")
-      == refusal("these rules and options give no election that can be compared")
+      == refusal("these rules and options give no election that can be allocated")
   })
 }
 

@@ -52,7 +52,7 @@ pub fn Survey.add(edit self, rules: Rules, election: Election, description: Str)
 
 pub fn Survey.has_difference(self) -> Bool { not @examples.is_empty() }
 
-pub fn Survey.has_compared_any(self) -> Bool { not @counts.is_empty() }
+pub fn Survey.has_allocated_any(self) -> Bool { not @counts.is_empty() }
 
 pub fn Survey.report(self) -> Text {
   var rows: List<List<Text>> = [["{@elections}", "elections"]]
@@ -61,7 +61,7 @@ pub fn Survey.report(self) -> Text {
   }
 
   if @refused > 0 {
-    rows.push(["{@refused}", "not compared, as no party reaches the threshold"])
+    rows.push(["{@refused}", "both leave seats unfilled, as no party reaches the threshold"])
   }
 
   var text = unicode.format_table(rows, [Align.right])

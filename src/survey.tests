@@ -6,10 +6,10 @@ const tie: Str = embed "../examples/tie.json"
 test "each verdict is counted, and only the first example of a difference is kept" {
   var survey = Survey.new()
   survey.add(estonia(), Election.parse(tie.replace("5", "0")), "no votes")
-  expect not survey.has_compared_any()
+  expect not survey.has_allocated_any()
 
   survey.add(estonia(), Election.parse(town), "a town")
-  expect survey.has_compared_any() and not survey.has_difference()
+  expect survey.has_allocated_any() and not survey.has_difference()
 
   survey.add(estonia(), Election.parse(tie), "a tie")
   survey.add(estonia(), Election.parse(tie), "another tie")
@@ -19,7 +19,7 @@ test "each verdict is counted, and only the first example of a difference is kep
     0  the parties end up with different seats
     0  the awards differ, but the seats come out the same
     2  the older module settles an exact tie
-    1  not compared, as no party reaches the threshold
+    1  both leave seats unfilled, as no party reaches the threshold
 
     The first election with each kind of difference follows. --show N prints its votes.
 
