@@ -41,6 +41,20 @@ test "a tie that the older module settles is a difference" {
     """
 }
 
+test "a tie after the first difference is reported, and isn't counted as a lost seat" {
+  // A wins back in compensation the seat that it lost to rounding, and D and E tie for the last.
+  totals = totals_of(12, [(7, [506, 1000, 518, 0, 0]), (0, [0, 0, 0, 400, 400])])
+  expect Audit.of(estonia(), totals).report() == """
+    The first award that differs is seat 7 in district 1.
+      older:  no award
+      exact:  A (506 / (2024/7) - 1)
+      effect: the awards differ, and the final seats await a tie decision
+        D: older 2, exact 1
+      also:   in compensation, a tie for 1 seat between D (400 / 2^0.9), E (400 / 2^0.9)
+
+    """
+}
+
 test "if nobody qualifies, an election is refused only once its districts agree too" {
   var rules = estonia()
   rules.thresholds.compensation = Fraction { top: 3, bottom: 5 }
