@@ -57,11 +57,14 @@ pub fn Audit.of(rules: Rules, totals: Totals) -> Audit {
 
 pub spec fn Audit.agrees(self) -> Bool { every_award_agrees(@exact, @older) }
 
-spec fn Audit.has_same_seats(self, party: Party) -> Bool {
+// The party's seats from the older module, less its exact awards.
+spec fn Audit.surplus(self, party: Party) -> Int {
   @older.all_awards().count(award => award.party == party)
-    == @exact.districts.sum(round => round.awards.count(award => award.winner.party == party))
-      + @exact.compensation.awards.count(award => award.winner.party == party)
+    - @exact.districts.sum(round => round.awards.count(award => award.winner.party == party))
+    - @exact.compensation.awards.count(award => award.winner.party == party)
 }
+
+spec fn Audit.has_same_seats(self, party: Party) -> Bool { @surplus(party) == 0 }
 
 // Whether the older module gave this seat to one of the parties that tie for it.
 spec fn settles_tie(seat: Int, round: Round, older: [OlderAward]) -> Bool {
@@ -85,6 +88,13 @@ pub fn Audit.verdict(self) -> Verdict {
 
   claim if result is :same_seats | :other_seats {
     (result == :same_seats) == every party in 0..@totals.parties.size { @has_same_seats(party) }
+  }
+
+  // A tie decision can only add to a party's seats. So while one is awaited, the outcome is never
+  // called the same, and is called different only if the older module leaves a party short.
+  claim if @exact.seats_waiting() > 0 and result != :settled_tie {
+    result != :same_seats
+      and (result == :other_seats) == any party in 0..@totals.parties.size { @surplus(party) < 0 }
   }
 
   difference = @difference else return :agrees

@@ -1,5 +1,6 @@
 import ./fraction { Fraction }
 import ./invention { Scale, invent }
+import ./model
 import ./older { Older }
 import ./samples { Small, estonia, totals_of }
 
@@ -53,6 +54,34 @@ test "a tie after the first difference is reported, and isn't counted as a lost 
       also:   in compensation, a tie for 1 seat between D (400 / 2^0.9), E (400 / 2^0.9)
 
     """
+}
+
+test "each waiting seat and district tie is reported once, wherever the first difference is" (
+  small: Small,
+  first_winners: List<Party>,
+) {
+  (rules, totals) = (small.rules(), small.totals())
+  awards = first_winners.map(party => OlderAward { party: party % 4, figure: 1.0 })
+  Older.allocate.answer_next(OlderAllocation { districts: [awards, []], compensation: [] })
+  audit = Audit.of(rules, totals) catch NobodyQualifies(_) { return }
+
+  // This is the rest of each line that mentions waiting seats, starting with their number.
+  mentions = audit.report().lines().filter_map(line => {
+    line.cut_text("a tie for ").1 else line.cut_text("in compensation, ").1
+  })
+
+  var waiting = 0
+  for mention in mentions {
+    waiting += mention.cut(' ').0.to_int() else panic("expected a count")
+  }
+
+  expect audit.exact.seats_awarded() + waiting + audit.exact.seats_unfilled()
+    == totals.council_seats
+
+  ties = List.filled_by(2, at => model.district(rules, totals, at).tied)
+  for at, tied in ties.filter(tied => not tied.is_empty()) {
+    expect tied.all(party => mentions[at].contains("{totals.parties[party]} ("))
+  }
 }
 
 test "if nobody qualifies, an election is refused only once its districts agree too" {
