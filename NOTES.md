@@ -33,6 +33,9 @@
 - Parties with equal figures win together if there's a seat for each. That isn't a tie to decide,
   and the older module may award those seats in any order.
 - The older module gives a tied seat to the party that's listed first, so every tie is a difference.
+- A comparison that differs also lists every seat that's waiting or can't be filled. While a tie is open,
+  it says that the parties end up with different seats only if the older module gives one of them
+  fewer than it has already won.
 - `invent` and `near-ties` count the refused elections that have no difference, and fail if that's all of them.
 - A party that a polling station leaves out has no votes there. A party that isn't listed is refused,
   as are unknown or repeated fields, names with control characters, and names that differ only in case.

@@ -40,7 +40,7 @@ spec fn awarded_in(allocation: Allocation) -> Int {
   allocation.districts.sum(round => round.awards.size) + allocation.compensation.awards.size
 }
 
-spec fn waiting_in(allocation: Allocation) -> Int {
+pub spec fn waiting_in(allocation: Allocation) -> Int {
   allocation.districts.sum(round => round.waiting?.seats else 0)
     + (allocation.compensation.waiting?.seats else 0)
 }

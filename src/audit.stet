@@ -1,5 +1,5 @@
 // One election, allocated both ways, and a report of how the two compare.
-import ./allocation { Allocation, NobodyQualifies, hold_rounds }
+import ./allocation { Allocation, NobodyQualifies, hold_rounds, waiting_in }
 import ./allocation_report { entrant_list, seat_count }
 import ./comparison { Difference, every_award_agrees, first_difference }
 import ./election { Party }
@@ -22,6 +22,7 @@ pub table Verdict | description: Str {
   other_seats     | "the parties end up with different seats"
   same_seats      | "the awards differ, but the seats come out the same"
   settled_tie     | "the older module settles an exact tie"
+  awaits_tie      | "the awards differ, and the final seats await a tie decision"
 }
 
 pub fn Audit.of(rules: Rules, totals: Totals) -> Audit {
@@ -92,10 +93,12 @@ pub fn Audit.verdict(self) -> Verdict {
 
   // A tie decision can only add to a party's seats. So while one is awaited, the outcome is never
   // called the same, and is called different only if the older module leaves a party short.
-  claim if @exact.seats_waiting() > 0 and result != :settled_tie {
+  claim if waiting_in(@exact) > 0 and result != :settled_tie {
     result != :same_seats
       and (result == :other_seats) == any party in 0..@totals.parties.size { @surplus(party) < 0 }
   }
+
+  claim if result == :awaits_tie { waiting_in(@exact) > 0 }
 
   difference = @difference else return :agrees
   round = @exact_round(difference)
@@ -105,6 +108,7 @@ pub fn Audit.verdict(self) -> Verdict {
     return :settled_tie
   }
 
+  if @exact.seats_waiting() > 0 and not @leaves_a_party_short() { return :awaits_tie }
   if @changed_seats().is_empty() { :same_seats } else { :other_seats }
 }
 
@@ -116,23 +120,18 @@ pub fn Audit.report(self) -> Text {
 
   difference =
     @difference else return "Every award agrees, for {seat_count(@totals.council_seats)}.\n"
-  place = if difference.district is some(at) {
-    "district {@totals.districts[at].name}"
-  } else {
-    "compensation"
-  }
-
+  place = @place(difference.district)
   var text = "The first award that differs is seat {difference.seat + 1} in {place}.\n"
   text.add("  older:  {@older_line(difference)}\n")
   text.add("  exact:  {@exact_line(difference)}\n")
   text.add("  effect: {@verdict().description}\n")
   for line in @changed_seats() { text.add("    {line}\n") }
-  if @exact.seats_unfilled() > 0 {
-    seats = seat_count(@exact.seats_unfilled())
-    text.add("  also:   {seats} can't be filled, as no party reaches the compensation threshold\n")
-  }
-
+  for line in @open_seats(difference) { text.add("  also:   {line}\n") }
   text
+}
+
+fn Audit.place(self, district: Size?) -> Text {
+  if district is some(at) { "district {@totals.districts[at].name}" } else { "compensation" }
 }
 
 fn Audit.exact_round(self, difference: Difference) -> read Round {
@@ -158,8 +157,48 @@ fn Audit.exact_line(self, difference: Difference) -> Text {
     return entrant_list(unserved.map(award => award.winner), round, @totals)
   }
 
-  waiting = round.waiting else return "no award"
-  "a tie for {seat_count(waiting.seats)} between {entrant_list(waiting.leaders, round, @totals)}"
+  @waiting_line(round) else "no award"
+}
+
+fn Audit.waiting_line(self, round: Round) -> Text? {
+  waiting = try round.waiting
+  seats = seat_count(waiting.seats)
+  match waiting.cause {
+    :tie => "a tie for {seats} between {entrant_list(waiting.leaders, round, @totals)}"
+    :earlier_tie => "{seats} waiting for a district tie"
+  }
+}
+
+// Returns a line for each round whose last seats aren't awarded, unless they're the difference.
+fn Audit.open_seats(self, difference: Difference) -> List<Text> {
+  var lines = List<Text>()
+  for at, round in @exact.districts + [@exact.compensation] {
+    district: Size? = if at < @exact.districts.size { at } else { none }
+    if difference == (Difference { district, seat: round.awards.size }) { continue }
+    if @waiting_line(round) is some(line) { lines.push("in {@place(district)}, {line}") }
+  }
+
+  if @exact.seats_unfilled() > 0 {
+    seats = seat_count(@exact.seats_unfilled())
+    lines.push("{seats} can't be filled, as no party reaches the compensation threshold")
+  }
+
+  lines
+}
+
+fn Audit.exact_seats(self, party: Party) -> Int {
+  @exact.district_seats_won(party) + @exact.compensation.seats_won(party)
+}
+
+// Whether the older module gives some party fewer seats than it has already won.
+fn Audit.leaves_a_party_short(self) -> Bool {
+  claim result == any party in 0..@totals.parties.size { @surplus(party) < 0 }
+
+  for party in 0..@totals.parties.size {
+    if @older.seats_won(party) < @exact_seats(party) { return true }
+  }
+
+  false
 }
 
 // Returns a line for each party whose seats in the whole council differ.
@@ -171,7 +210,7 @@ fn Audit.changed_seats(self) -> List<Text> {
     invariant lines.is_empty() == every done in 0..party { @has_same_seats(done) }
 
     older = @older.seats_won(party)
-    exact = @exact.district_seats_won(party) + @exact.compensation.seats_won(party)
+    exact = @exact_seats(party)
     prove (older == exact) == @has_same_seats(party)
     if older != exact { lines.push("{name}: older {older}, exact {exact}") }
   }

@@ -19,6 +19,7 @@ test "each verdict is counted, and only the first example of a difference is kep
     0  the parties end up with different seats
     0  the awards differ, but the seats come out the same
     2  the older module settles an exact tie
+    0  the awards differ, and the final seats await a tie decision
     1  both leave seats unfilled, as no party reaches the threshold
 
     The first election with each kind of difference follows. --show N prints its votes.
