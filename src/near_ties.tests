@@ -1,3 +1,4 @@
+import ./audit { Audit }
 import ./election { Seats, Votes }
 import ./election_rules { QuotaFormula, Thresholds }
 import ./fraction { Fraction, Positive }
@@ -14,6 +15,18 @@ test "a threshold is met exactly, and missed and passed by a vote" {
   boundary = each(Boundary.district_threshold(31), Boundary.compensation_threshold(31))
   votes = votes_at(boundary, estonia(), Scale { seats: 31, votes: 1010 })
   expect votes.size == 60 and votes[..3] == [[49, 951], [50, 950], [51, 949]]
+}
+
+test "in a small council, near ties find that floats drop a party with exactly 7%" {
+  var rules = estonia()
+  seven_percent = Fraction { top: 7, bottom: 100 }
+  rules.thresholds = Thresholds { district: seven_percent, compensation: seven_percent }
+  boundary = each(Boundary.district_threshold(9), Boundary.compensation_threshold(9))
+  built = build(rules, Scale { seats: 9, votes: 100 }).filter(each => each.boundary == boundary)
+  expect built.size == 1
+
+  on_threshold = built[0].elections[1]
+  expect on_threshold.votes_for(0) == 7 and Audit.of(rules, on_threshold).verdict() == :other_seats
 }
 
 test "a quota and its remainder are met exactly, with each formula" {
