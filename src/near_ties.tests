@@ -99,6 +99,37 @@ test "with no threshold in the way, every quota and every pair of divisors gets 
 
 type FewSeats = Seats where 1 <= it <= 4
 
+type Thousandths = Int where 2 <= it < 500
+
+test "in a council of any size, the vote that takes P1 to a threshold wins it a seat in that round" (
+  small: Small,
+  district: Thousandths,
+  compensation: Thousandths,
+  seats: FewSeats,
+) {
+  var rules = small.rules()
+  rules.thresholds = Thresholds {
+    district: Fraction.reduced(district, 1000),
+    compensation: Fraction.reduced(compensation, 1000),
+  }
+
+  boundary = each(Boundary.district_threshold(seats), Boundary.compensation_threshold(seats))
+  built = build(rules, Scale { seats, votes: 100_000 }).filter(each => each.boundary == boundary)
+  expect built.size == 20
+  for near_tie in built {
+    won = near_tie.elections.map(totals => {
+      rounds = allocation.hold_rounds(rules, totals)
+      if boundary is :district_threshold(_) {
+        rounds.district_seats_won(0)
+      } else {
+        rounds.compensation.seats_won(0)
+      }
+    })
+
+    expect won[0] == 0 and won[1] > 0
+  }
+}
+
 test "each near tie is a vote apart, and keeps to the scale" (
   small: Small,
   seats: FewSeats,
