@@ -42,5 +42,7 @@
 - An election's votes have to add up to less than 2^63, and a number in the rules may have 18 digits.
 - The divisors have to rise. Their power has to equal a fraction whose terms are at most 1000, since
   an exact comparison raises the votes to those terms.
-- `near-ties` leaves out a boundary that another rule hides, such as a threshold too low to win a seat
-  in a council of `--seats`. With a remainder below 2%, it may also leave out quotas.
+- `near-ties` tries both thresholds in a council of any size. It leaves out a boundary that another
+  rule hides, such as a quota or a divisor at which P1 is below the threshold. It may also leave out
+  quotas with a remainder below 2%, a compensation threshold below 0.2%, and a threshold that's only
+  a vote or two of `--votes`.

@@ -1,5 +1,5 @@
 // The places where the rules turn on a single vote, and an election that puts two parties at each.
-// Each election has one district, in which votes move between the parties P1 and P2.
+// In each election's first district, votes move between the parties P1 and P2.
 part proofs/boundary
 
 import ./allocation { takes_part }
@@ -26,6 +26,9 @@ const totals_per_threshold = 20
 
 // This many parties can waste a district's spare votes for any remainder down to 2%.
 const most_sharers = 100
+
+// This many parties can keep all other votes below any compensation threshold down to 0.2%.
+const most_rivals = 1000
 
 // Returns every boundary in councils of up to this many seats.
 pub fn Boundary.up_to(most_seats: Seats) -> List<Boundary> {
@@ -74,8 +77,9 @@ spec fn has_remainder(votes: Int, held: Int, quota: Ratio, rules: Rules) -> Bool
 // Whether two elections differ only in that one vote has moved from P2 to P1.
 pub spec fn moves_one_vote(earlier: Totals, later: Totals) -> Bool {
   earlier.council_seats == later.council_seats
-    and earlier.districts is [from]
-    and later.districts is [to]
+    and earlier.districts is [from, ..]
+    and later.districts is [to, ..]
+    and earlier.districts[1..] == later.districts[1..]
     and from.seats == to.seats
     and from.quota is none
     and to.quota is none
@@ -175,36 +179,52 @@ pub fn Boundary.elections(self, rules: Rules, total: Positive) -> List<Totals> {
   others: List<Votes> = match self {
     :quota(seats, held) => wasted_votes(rules, seats, held, splits[splits.size - 1])
     :last_district_seat(seats) => List.filled(seats - 1, total / 2)
-    :district_threshold(_) | :compensation_threshold(_) | :divisors(_, _) => []
+    :compensation_threshold(seats) => small_rivals(rules, seats, splits[0])
+    :district_threshold(_) | :divisors(_, _) => []
   }
 
-  elections = splits.map(split => @election(split, others))
-  prove every at, split in splits { @is_election_at(split, others, elections[at]) }
+  fewest = splits[0].votes
+  elections = splits.map(split => @election(split, fewest, others))
+  prove every at, split in splits { @is_election_at(split, fewest, others, elections[at]) }
   prove every at in 1..elections.size { moves_one_vote(elections[at - 1], elections[at]) }
   prove if splits.size >= 2 {
     not @is_reached_in(elections[0], rules) and @is_reached_in(elections[1], rules)
   } by {
-    reached_if_met(self, rules, splits[0], others, elections[0])
-    reached_if_met(self, rules, splits[1], others, elections[1])
+    reached_if_met(self, rules, splits[0], fewest, others, elections[0])
+    reached_if_met(self, rules, splits[1], fewest, others, elections[1])
   }
 
   elections
 }
 
-// `others` has the votes of the parties after P1 and P2.
-fn Boundary.election(self, split: Split, others: [Votes]) -> Totals {
-  claim @is_election_at(split, others, result)
+// P1 has the `fewest` votes in the near tie's first election. `others` has the votes of the parties
+// after P1 and P2.
+fn Boundary.election(self, split: Split, fewest: Votes, others: [Votes]) -> Totals {
+  proved require others.is_empty() or self is not :district_threshold(_)
+  claim @is_election_at(split, fewest, others, result)
 
   votes = split.pair() + copy others
   match self {
-    :district_threshold(seats) | :last_district_seat(seats) => one_district(seats, seats, votes)
-    :compensation_threshold(seats) => one_district(seats, 0, votes)
-    :quota(seats, _) =>
-      one_district(seats, seats, [split.votes, votes[1] - others.sum()] + copy others)
+    :last_district_seat(seats) => one_district(seats, seats, votes)
+    :quota(seats, _) => one_district(seats, seats, shared_out(split, others))
+    :compensation_threshold(seats) => one_district(seats, 0, shared_out(split, others))
+
+    // P1 has a district to itself, so the threshold alone decides that seat.
+    :district_threshold(seats) => {
+      var totals = one_district(seats, 0, [split.votes - fewest, votes[1]])
+      totals.districts.push(DistrictTotals { name: "D2", seats: 1, votes: [fewest, 0] })
+      totals
+    }
 
     // Each party's earlier divisors beat the two that are level, so those contest the last seat.
     :divisors(first, second) => one_district(first + second + 1, 0, votes)
   }
+}
+
+// Returns each party's votes, where those of the parties after P2 come out of its side of the
+// split.
+fn shared_out(split: Split, others: [Votes]) -> List<Votes> {
+  [split.votes, split.total - split.votes - others.sum()] + copy others
 }
 
 // If P2 had all of the other votes, it could fill the district before P1's remainder counted. So it
@@ -216,6 +236,22 @@ fn wasted_votes(rules: Rules, seats: Seats, held: Seats, split: Split) -> List<V
   spare = max(split.total - split.votes - kept, 0)
   sharers = Int(min(i128(rules.remainder.bottom) * 2 / rules.remainder.top, most_sharers))
   List<Votes>.filled(sharers - 1, spare / sharers)
+}
+
+// In a small council, a P2 with all of the other votes wins every seat, whether or not P1 reaches
+// the threshold. Then those votes are shared out so that nobody has more than P1 does when it's
+// just short. Returns the votes of the parties after P2.
+fn small_rivals(rules: Rules, seats: Seats, short: Split) -> List<Votes> {
+  if short.votes < 2 { return [] }  // P2 would have no votes to give to P1.
+
+  rest = short.total - short.votes
+  first_bid = quotient(short.votes + 1, 0, rules.divisors)
+  if first_bid.compare(quotient(rest - 1, seats - 1, rules.divisors)) > 0 { return [] }
+
+  spare = rest - short.votes
+  count = spare.ceil_div(short.votes)
+  if count > most_rivals { return [] }
+  List<Votes>.filled_by(count, at => min(short.votes, spare - at * short.votes))
 }
 
 fn one_district(council_seats: Seats, seats: Seats, votes: [Votes]) -> Totals {

@@ -113,6 +113,6 @@ test "a near tie that differs can be shown, and compared again" with scenarios {
   with_tool(() => {
     expect_repeatable("near-ties rules --seats 7")
     expect run_command("near-ties rules --seats 1 --show 1000")
-      == refusal("--show is past the last of the 9 elections")
+      == refusal("--show is past the last of the 129 elections")
   })
 }

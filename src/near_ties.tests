@@ -5,10 +5,14 @@ import ./fraction { Fraction, Positive }
 import ./model
 import ./samples { Small, estonia }
 
+fn overall_votes(totals: Totals) -> List<Votes> {
+  List.filled_by(totals.parties.size, party => totals.votes_for(party))
+}
+
 fn votes_at(boundary: Boundary, rules: Rules, scale: Scale) -> List<List<Votes>> {
   build(rules, scale)
     .filter(near_tie => near_tie.boundary == boundary)
-    .flat_map(near_tie => near_tie.elections.map(totals => totals.districts[0].votes))
+    .flat_map(near_tie => near_tie.elections.map(totals => overall_votes(totals)))
 }
 
 test "a threshold is met exactly, and missed and passed by a vote" {
@@ -137,10 +141,10 @@ test "each near tie is a vote apart, and keeps to the scale" (
 ) {
   for near_tie in build(small.rules(), Scale { seats, votes }) {
     expect 2 <= near_tie.elections.size <= 3
-    start = near_tie.elections[0].districts[0].votes
+    start = overall_votes(near_tie.elections[0])
     for moved, totals in near_tie.elections {
       expect totals.council_seats <= seats and totals.all_votes() <= votes
-      expect totals.districts[0].votes == [start[0] + moved, start[1] - moved] + start[2..]
+      expect overall_votes(totals) == [start[0] + moved, start[1] - moved] + start[2..]
     }
   }
 }
@@ -161,10 +165,11 @@ fn has_reached(boundary: Boundary, rules: Rules, totals: Totals) -> Bool {
 // Returns the model's winners in the district and in compensation, or none if it can't fill the
 // council.
 fn model_winners(rules: Rules, totals: Totals) -> (List<Party>, List<Party>)? {
-  district = model.district(rules, totals, 0)
+  // Only the last district has any seats.
+  district = model.district(rules, totals, totals.districts.size - 1)
   in_district = district.won.map(((_, party)) => party).sorted()
 
-  // Here a district has all of the council's seats or none, so a tie in it leaves none over.
+  // A district with a tie has all of the council's seats, so it leaves none over.
   if district.tied_seats > 0 { return (in_district, []) }
 
   held = List.filled_by(totals.parties.size, party => Int(in_district.count(each => each == party)))

@@ -16,34 +16,50 @@ spec fn Boundary.is_met_by(self, split: Split, rules: Rules) -> Bool {
   }
 }
 
-spec fn Boundary.is_election_at(self, split: Split, others: [Votes], totals: Totals) -> Bool {
-  [district] = totals.districts else return false
+spec fn Boundary.is_election_at(
+  self,
+  split: Split,
+  fewest: Votes,
+  others: [Votes],
+  totals: Totals,
+) -> Bool {
+  [district, ..] = totals.districts else return false
   (council_seats, seats) = match self {
-    :district_threshold(all) | :last_district_seat(all) => (all, all)
+    :last_district_seat(all) => (all, all)
     :quota(all, _) => (all, all)
-    :compensation_threshold(all) => (all, 0)
+    :district_threshold(all) | :compensation_threshold(all) => (all, 0)
     :divisors(first, second) => (first + second + 1, 0)
   }
 
+  shared = if self is :quota(_, _) | :compensation_threshold(_) { others.sum() } else { 0 }
   totals.council_seats == council_seats
     and district.seats == seats
     and district.quota is none
     and district.votes.size == others.size + 2
-    and district.votes[0] == split.votes
-    and district.votes[1]
-      == split.total - split.votes - if self is :quota(_, _) { others.sum() } else { 0 }
+    and district.votes[1] == split.total - split.votes - shared
     and district.votes[2..] == others
+    and if self is :district_threshold(_) {
+      district.votes[0] == split.votes - fewest
+        and totals.districts is [_, home]
+        and home.name == "D2"
+        and home.seats == 1
+        and home.quota is none
+        and home.votes == [fewest, 0]
+    } else {
+      district.votes[0] == split.votes and totals.districts.size == 1
+    }
 }
 
 proof fn reached_if_met(
   boundary: Boundary,
   rules: Rules,
   split: Split,
+  fewest: Votes,
   others: [Votes],
   totals: Totals,
 ) {
-  require boundary.is_election_at(split, others, totals)
-  require others.is_empty() or boundary is :quota(_, _) | :last_district_seat(_)
+  require boundary.is_election_at(split, fewest, others, totals)
+  require others.is_empty() or boundary is not :divisors(_, _)
   claim boundary.is_reached_in(totals, rules)
     == (split.votes > 0 and boundary.is_met_by(split, rules))
 
