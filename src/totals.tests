@@ -30,6 +30,11 @@ test "totals that lose a district, a party or a vote are refused" {
   expect Totals.from_older_module(Election.parse(town)) fails BadAnswer.wrong_totals
 }
 
+test "totals that give one party's votes to another are refused" {
+  Older.total.answer_next([[735, 1112, 335, 101], [585, 808, 491, 82]])
+  expect Totals.from_older_module(Election.parse(town)) fails BadAnswer.wrong_totals
+}
+
 test "totals that are made into an election come back the same" (small: Small) {
   expect Totals.from_older_module(small.totals().as_election()) == small.totals()
 }
