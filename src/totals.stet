@@ -16,6 +16,16 @@ pub data DistrictTotals {
 
 // Takes the older module's totals, as long as no district has lost or gained votes in them.
 pub fn Totals.from_older_module(election: Election) -> Totals {
+  // Each party has just the votes that its polling stations report.
+  claim if succeeds {
+    result.districts.size == election.districts.size and every at, district in election.districts {
+      every party, name in election.parties {
+        result.districts[at].votes.get(party)
+          == district.stations.sum(station => station.get(name) else 0)
+      }
+    }
+  }
+
   rows = Older.total(election)
   if rows.size != election.districts.size { fail BadAnswer.wrong_totals }
 
