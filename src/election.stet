@@ -67,6 +67,10 @@ pub fn District.votes_cast(self) -> i128 {
   total
 }
 
+pub fn District.votes_for(self, party: Str) -> i128 {
+  @stations.sum(station => i128(station.get(party) else 0))
+}
+
 pub fn is_printable(name: Str) -> Bool {
   not name.is_blank() and not name.char_list().any(char => char.is_unsafe_to_print())
 }

@@ -5,10 +5,11 @@ from stet import OlderAllocation, OlderAward
 
 
 def total(election):
-    return [
-        list(seat_count.total_district(election.parties, district.stations).values())
+    by_district = [
+        seat_count.total_district(election.parties, district.stations)
         for district in election.districts
     ]
+    return [[totals[party] for party in election.parties] for totals in by_district]
 
 
 def allocate(rules, totals):

@@ -14,7 +14,7 @@ pub data DistrictTotals {
   votes: List<Votes>,  // for each party
 }
 
-// Takes the older module's totals, as long as no district has lost or gained votes in them.
+// Takes the older module's totals, as long as no party has lost or gained votes in them.
 pub fn Totals.from_older_module(election: Election) -> Totals {
   // Each party has just the votes that its polling stations report.
   claim if succeeds {
@@ -32,9 +32,9 @@ pub fn Totals.from_older_module(election: Election) -> Totals {
   var districts = List<DistrictTotals>()
   for at, district in election.districts {
     votes = rows[at]
-    if votes.size != election.parties.size
-        or votes.sum(each => i128(each)) != district.votes_cast() {
-      fail BadAnswer.wrong_totals
+    if votes.size != election.parties.size { fail BadAnswer.wrong_totals }
+    for party, name in election.parties {
+      if votes[party] != district.votes_for(name) { fail BadAnswer.wrong_totals }
     }
 
     districts.push(DistrictTotals {
