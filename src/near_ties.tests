@@ -47,6 +47,17 @@ test "a quota and its remainder are met exactly, with each formula" {
     == [[440, 1419, 156], [441, 1418, 156], [442, 1417, 156]]
 }
 
+test "a quota is tried with a remainder of 2%" {
+  var rules = estonia()
+  rules.quota = :droop
+  rules.remainder = Fraction { top: 1, bottom: 50 }
+  rules.thresholds.district = Fraction.whole(0)
+
+  // 9999 votes make a quota of 2000.
+  votes = votes_at(:quota(4, 1), rules, Scale { seats: 4, votes: 10_000 })
+  expect votes.map(each => each[0]) == [2039, 2040, 2041]
+}
+
 test "a district's last seat is tied among more parties than it has seats" {
   expect votes_at(:last_district_seat(4), estonia(), Scale { seats: 4, votes: 503 })
     == [[99, 101, 100, 100, 100], [100, 100, 100, 100, 100], [101, 99, 100, 100, 100]]
