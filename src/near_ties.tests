@@ -101,12 +101,17 @@ test "a compensation threshold above a half is tried, though nobody qualifies ju
     == [[54, 46], [55, 45], [56, 44]]
 }
 
+type Hundredths = Int where 1 <= it <= 100
+
 test "with no threshold in the way, every quota and every pair of divisors gets a near tie" (
   small: Small,
+  remainder: Hundredths,
 ) {
   var rules = small.rules()
+  rules.remainder = Fraction.reduced(remainder, 100)
   rules.thresholds = Thresholds { district: Fraction.whole(0), compensation: Fraction.whole(0) }
-  built = build(rules, Scale { seats: 4, votes: 100_000 }).map(near_tie => near_tie.boundary)
+  votes = each(10_000, 100_000)
+  built = build(rules, Scale { seats: 4, votes }).map(near_tie => near_tie.boundary)
   for boundary in Boundary.up_to(4) {
     if boundary is :quota(_, _) | :divisors(_, _) { expect built.has(boundary) }
   }
