@@ -44,5 +44,5 @@
   an exact comparison raises the votes to those terms.
 - `near-ties` tries both thresholds in a council of any size. It leaves out a boundary that another
   rule hides, such as a quota or a divisor at which P1 is below the threshold. It may also leave out
-  quotas with a remainder below 2%, a compensation threshold below 0.2%, and a threshold that's only
-  a vote or two of `--votes`.
+  a threshold or a remainder that's only a few of the `--votes`, or that would take over 1000 parties
+  to try, which means one of about 0.2% or less.

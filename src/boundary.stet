@@ -24,11 +24,8 @@ pub type Boundary =
 // has only one, so it's tried with this many totals.
 const totals_per_threshold = 20
 
-// This many parties can waste a district's spare votes for any remainder down to 2%.
-const most_sharers = 100
-
-// This many parties can keep all other votes below any compensation threshold down to 0.2%.
-const most_rivals = 1000
+// A boundary is left out if it takes more small parties than this to keep P2 out of the way.
+const most_sharers = 1000
 
 // Returns every boundary in councils of up to this many seats.
 pub fn Boundary.up_to(most_seats: Seats) -> List<Boundary> {
@@ -200,7 +197,6 @@ pub fn Boundary.elections(self, rules: Rules, total: Positive) -> List<Totals> {
 // P1 has the `fewest` votes in the near tie's first election. `others` has the votes of the parties
 // after P1 and P2.
 fn Boundary.election(self, split: Split, fewest: Votes, others: [Votes]) -> Totals {
-  proved require others.is_empty() or self is not :district_threshold(_)
   claim @is_election_at(split, fewest, others, result)
 
   votes = split.pair() + copy others
@@ -234,8 +230,14 @@ fn wasted_votes(rules: Rules, seats: Seats, held: Seats, split: Split) -> List<V
   quota = quota_for(rules.quota, split.total, seats)
   kept = Int(i128(seats - held - 1) * quota.top / quota.bottom)
   spare = max(split.total - split.votes - kept, 0)
-  sharers = Int(min(i128(rules.remainder.bottom) * 2 / rules.remainder.top, most_sharers))
-  List<Votes>.filled(sharers - 1, spare / sharers)
+  remainder = Int(i128(quota.top) * rules.remainder.top / quota.bottom / rules.remainder.bottom)
+
+  // P2 has to stay short of the remainder with the two votes that it gives to P1.
+  sharers = max(spare.ceil_div(max(remainder - 3, 1)), 2)
+  if sharers > most_sharers { return [] }
+
+  // The shares differ by at most a vote, and the largest is left for P2.
+  List<Votes>.filled_by(sharers - 1, at => Int((i128(spare) + at) / sharers))
 }
 
 // In a small council, a P2 with all of the other votes wins every seat, whether or not P1 reaches
@@ -250,7 +252,7 @@ fn small_rivals(rules: Rules, seats: Seats, short: Split) -> List<Votes> {
 
   spare = rest - short.votes
   count = spare.ceil_div(short.votes)
-  if count > most_rivals { return [] }
+  if count > most_sharers { return [] }
   List<Votes>.filled_by(count, at => min(short.votes, spare - at * short.votes))
 }
 

@@ -31,13 +31,14 @@ spec fn Boundary.is_election_at(
     :divisors(first, second) => (first + second + 1, 0)
   }
 
+  extra = if self is :district_threshold(_) { others[..0] } else { others }
   shared = if self is :quota(_, _) | :compensation_threshold(_) { others.sum() } else { 0 }
   totals.council_seats == council_seats
     and district.seats == seats
     and district.quota is none
-    and district.votes.size == others.size + 2
+    and district.votes.size == extra.size + 2
     and district.votes[1] == split.total - split.votes - shared
-    and district.votes[2..] == others
+    and district.votes[2..] == extra
     and if self is :district_threshold(_) {
       district.votes[0] == split.votes - fewest
         and totals.districts is [_, home]
@@ -64,7 +65,7 @@ proof fn reached_if_met(
     == (split.votes > 0 and boundary.is_met_by(split, rules))
 
   votes = totals.districts[0].votes
-  prove votes.sum() == votes[0] + votes[1] + others.sum()
+  prove votes.sum() == votes[0] + votes[1] + votes[2..].sum()
   if boundary is :divisors(first, second) and split.votes == 0 {
     prove exact_quotient(0, first, rules.divisors).top == 0
     prove exact_quotient(0, first, rules.divisors).bottom > 0
