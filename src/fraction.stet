@@ -29,7 +29,7 @@ pub Fraction is Shown {
 
 pub Fraction is FromText {
   is_number = true
-  misfit = "must be a number such as 0.05, \"5%\" or \"1/20\", of at most 18 digits"
+  misfit = "must be a number such as 0.05, \"5%\" or \"1/20\", of at most 18 digits (17 with %)"
 
   fn read(text: Str) -> Fraction? {
     if text.cut('/') is (top, some(bottom)) {
