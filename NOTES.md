@@ -9,12 +9,17 @@
   quotas left, and equal claims on the last seats are a tie.
 - **What does a district tie do to the compensation round?** Its winner moves on to a later divisor.
   So compensation seats are awarded only until a party in such a tie has the highest figure, and the
-  rest await the decision too. The decision itself is made outside this program.
+  rest await the decision too, even those that every decision would give to the same party. The
+  decision itself is made outside this program.
 - **What if seats remain, and no party reaches the threshold?** No allocation could keep both rule 1
   and rule 3 below, so the election is refused. The older module is still compared with the rounds
   as far as they go, and a difference is reported in place of the refusal.
 - **Is a refused election one side of a near tie?** Only at the compensation threshold, where one vote
   decides whether anybody qualifies. Anywhere else, both sides have to be allocated.
+- **Should a tie count as the older module's fault?** It does, so `near-ties`, which builds exact ties,
+  exits with 1 for almost any rules. Its table tells ties apart from rounding errors.
+- **Which near ties are wanted?** They're at one boundary each. None has a district's own quota, two
+  parties level on different numbers of quotas, or divisors that are skipped for district seats.
 
 ## Rules that must always hold
 1. Awarded seats plus seats awaiting a tie decision equal the council's size.
@@ -33,9 +38,8 @@
 - Parties with equal figures win together if there's a seat for each. That isn't a tie to decide,
   and the older module may award those seats in any order.
 - The older module gives a tied seat to the party that's listed first, so every tie is a difference.
-- A comparison that differs also lists every seat that's waiting or can't be filled. While a tie is open,
-  it says that the parties end up with different seats only if the older module gives one of them
-  fewer than it has already won.
+- A comparison that differs also lists every seat that's waiting or can't be filled.
+- If the older module fails on one election, `invent` and `near-ties` stop with no report.
 - `invent` and `near-ties` count the refused elections that have no difference, and fail if that's all of them.
 - A party that a polling station leaves out has no votes there. A party that isn't listed is refused,
   as are unknown or repeated fields, names with control characters, and names that differ only in case.
