@@ -40,7 +40,8 @@
 - The older module gives a tied seat to the party that's listed first, so every tie is a difference.
 - A comparison that differs also lists every seat that's waiting or can't be filled.
 - If the older module fails on one election, `invent` and `near-ties` stop with no report.
-- `invent` and `near-ties` count the refused elections that have no difference, and fail if that's all of them.
+- `invent` and `near-ties` count the refused elections that have no difference, and fail if that's
+  all of them.
 - A party that a polling station leaves out has no votes there. A party that isn't listed is refused,
   as are unknown or repeated fields, names with control characters, and names that differ only in case.
 - An election's votes have to add up to less than 2^63, and a number in the rules may have 18 digits,

@@ -106,6 +106,7 @@ fn first_mismatch(round: Round, older: [OlderAward]) -> Size? {
   spec var reordered = round.awards
   proof ranks_never_fall(round)
   for seat, award in round.awards {
+    // The swaps below only move a winner within its rank.
     invariant is_reordering(reordered, winners, round)
     invariant every done in 0..seat { agrees_at(done, round, older) }
     invariant if is_copy_of(round, older) {

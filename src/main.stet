@@ -120,7 +120,11 @@ fn survey_near_ties(rules: Rules, options: NearTieOptions) -> Report {
 
   var survey = Survey.new()
   for near_tie in built {
+    invariant survey.has_difference() == any Audit.of returned audit { not audit.agrees() }
+
     for totals in near_tie.elections {
+      invariant survey.has_difference() == any Audit.of returned audit { not audit.agrees() }
+
       survey.add(rules, totals.as_election(), near_tie.boundary.description())
     }
   }

@@ -238,6 +238,7 @@ pub fn Round.fill(contest: Contest) -> Round {
       figures[at] = contest.method.figure(standing[at].votes, standing[at].held)
     }
 
+    // Every leader has now been served, which completes this rank.
     proof rank_is_earned(contest, awards, earlier, leaders)
   }
 
