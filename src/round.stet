@@ -30,19 +30,45 @@ pub data Contest {
   undecided: List<Party> = [],
 }
 
+// Once a tie is decided, it moves from `waiting` to `decided`, and its winners are the last awards.
 pub type Round {
   pub readonly contest: Contest,
   pub readonly awards: List<Award>,
   pub readonly waiting: Waiting?,
+  pub readonly decided: Waiting? = none,
 }
   claim @contest.entrants.all_distinct(entrant => entrant.party)
-  claim @contest.has_earned(@awards)
-  claim @contest.ends_with(@awards, @waiting)
+  claim @contest.has_earned(@earned())
+  claim @contest.ends_with(@earned(), @unearned())
 
   // A seat is never held back as tied when there are enough for all of the leaders.
-  claim if @waiting is some(waiting) and waiting.cause == :tie {
+  claim if @unearned() is some(waiting) and waiting.cause == :tie {
     waiting.leaders.size > waiting.seats > 0
   }
+
+  // A decision gives each tied seat to a different party in the tie, and they all win together.
+  claim if @decided is some(tie) {
+    @waiting is none
+      and tie.is_settled_by(@chosen().map(award => award.winner))
+      and every award in @chosen() { award.rank == @earned().size }
+  }
+
+// The awards that the figures made, and those that a tie decision made.
+pub spec fn Round.earned(self) -> [Award] {
+  @awards[..max(@awards.size - (@decided?.seats else 0), 0)]
+}
+
+pub spec fn Round.chosen(self) -> [Award] { @awards[@earned().size..] }
+
+// The seats that the figures couldn't award, whether or not they've since been decided.
+pub spec fn Round.unearned(self) -> Waiting? { @decided else @waiting }
+
+pub spec fn Waiting.is_settled_by(self, winners: [Entrant]) -> Bool {
+  @cause == :tie
+    and winners.size == @seats
+    and winners.all_distinct(winner => winner.party)
+    and every winner in winners { @leaders.has(winner) }
+}
 
 // The definitions below are the rules of a round. None of them looks at where a party is listed.
 pub spec fn Entrant.held_after(self, awards: [Award]) -> Int {
@@ -116,6 +142,8 @@ pub spec fn Contest.ends_with(self, awards: [Award], waiting: Waiting?) -> Bool 
 
 pub fn Round.seats_waiting(self) -> Seats { @waiting?.seats else 0 }
 
+pub fn Round.seats_decided(self) -> Seats { @decided?.seats else 0 }
+
 pub fn Round.seats_won(self, party: Party) -> Seats {
   @awards.count(award => award.winner.party == party)
 }
@@ -124,10 +152,16 @@ pub fn Round.is_tied(self, party: Party) -> Bool {
   @waiting is some(waiting) and waiting.leaders.any(leader => leader.party == party)
 }
 
-// Whether the party wins a seat in this round, or is named as a leader for one that's waiting.
+// Whether the party wins a seat in this round, or is named as a leader for one, even in vain.
 pub spec fn Round.involves(self, party: Party) -> Bool {
-  (any award in @awards { award.winner.party == party })
-    or (@waiting is some(waiting) and any leader in waiting.leaders { leader.party == party })
+  (any award in @awards { award.winner.party == party }) or @is_last_leader(party)
+}
+
+// Whether the party was in a decided tie, and didn't get one of its seats.
+pub spec fn Round.has_loser(self, party: Party) -> Bool {
+  @decided is some(tie)
+    and (any leader in tie.leaders { leader.party == party })
+    and every award in @chosen() { award.winner.party != party }
 }
 
 pub proof fn ranks_never_fall(round: Round) {
@@ -135,16 +169,17 @@ pub proof fn ranks_never_fall(round: Round) {
     award.rank <= at and every earlier in 0..at { round.awards[earlier].rank <= award.rank }
   }
 
-  earned_ranks_never_fall(round.contest, round.awards)
+  earned_ranks_never_fall(round.contest, round.earned())
 }
 
-// Nobody is left wanting a seat with a figure as high as one that won a seat. So no seat went to
-// the wrong party, and none was given to one side of a tie.
+// Nobody is left wanting a seat with a figure as high as one that won a seat, unless it lost that
+// seat by a decision. So no seat went to the wrong party, and no other went to one side of a tie.
 pub proof fn nobody_is_passed_over(round: Round, award: Award, entrant: Entrant) {
   require round.awards.has(award), round.contest.entrants.has(entrant), entrant.votes > 0
   claim round.contest.beats(award, entrant, round.awards)
+    or (round.chosen().has(award) and round.has_loser(entrant.party))
 
-  winners_beat(round.contest, round.awards, entrant)
+  winners_beat(round.contest, round.earned(), entrant)
 }
 
 // Whether the figure that won the award is above any that the entrant has after these awards.
@@ -170,19 +205,20 @@ pub spec fn Contest.is_shuffle_of(self, other: Contest) -> Bool {
     )
 }
 
-pub spec fn Round.is_waiting_on(self, party: Party) -> Bool {
-  @waiting is some(waiting) and any leader in waiting.leaders { leader.party == party }
+// Whether the party is named for the seats that the figures couldn't award.
+pub spec fn Round.is_last_leader(self, party: Party) -> Bool {
+  @unearned() is some(last) and any leader in last.leaders { leader.party == party }
 }
 
 // However its entrants are shuffled, a round gives each the same seats, and names it in the same
-// tie.
+// tie. Only a decision can tell them apart.
 pub proof fn order_settles_nothing(first: Round, second: Round, one: Entrant, twin: Entrant) {
   require first.contest.is_shuffle_of(second.contest)
   require first.contest.entrants.has(one), second.contest.entrants.has(twin)
   require first.contest.position_of(one) == second.contest.position_of(twin)
-  claim one.held_after(first.awards) == twin.held_after(second.awards)
-  claim first.is_waiting_on(one.party) == second.is_waiting_on(twin.party)
-  claim first.seats_waiting() == second.seats_waiting()
+  claim one.held_after(first.earned()) == twin.held_after(second.earned())
+  claim first.is_last_leader(one.party) == second.is_last_leader(twin.party)
+  claim (first.unearned()?.seats else 0) == (second.unearned()?.seats else 0)
 
   end_level(first, second)
   wait_alike(first, second, one, twin)
@@ -191,7 +227,7 @@ pub proof fn order_settles_nothing(first: Round, second: Round, one: Entrant, tw
 // Gives out as many of the contest's seats as the figures decide.
 pub fn Round.fill(contest: Contest) -> Round {
   proved require contest.entrants.all_distinct(entrant => entrant.party)
-  claim result.contest == contest
+  claim result.contest == contest and result.decided is none
   claim result.awards.size + result.seats_waiting() <= contest.seats
   claim if contest.method is :divisors(_) and contest.entrants.size > 0 {
     result.awards.size + result.seats_waiting() == contest.seats
@@ -243,6 +279,16 @@ pub fn Round.fill(contest: Contest) -> Round {
   }
 
   Round { contest, awards, waiting: none }
+}
+
+// Gives the round's tied seats to these winners.
+pub fn Round.decided_for(self, winners: [Entrant]) -> Round {
+  proved require @waiting is some(tie) and tie.is_settled_by(winners)
+  claim result.contest == @contest and result.decided == @waiting and result.waiting is none
+  claim result.earned() == @awards and result.chosen().map(award => award.winner) == winners
+
+  chosen = winners.map(winner => Award { winner, rank: @awards.size })
+  Round { contest: @contest, awards: @awards + chosen, waiting: none, decided: @waiting }
 }
 
 fn reason_to_wait(leaders: [Entrant], seats_left: Seats, undecided: [Party]) -> Cause? {

@@ -41,3 +41,12 @@ test "awards stop when a party in an earlier tie takes the lead" {
   expect round.winners() == [0, 0]
   expect round.waiting is some(Waiting { seats: 3, cause: :earlier_tie, .. })
 }
+
+test "a decision's winners get the tied seats together, and the tie is kept" {
+  tied = fill(3, [100, 200, 100, 99], d_hondt())
+  tie = tied.waiting else panic("three parties tie for two seats")
+  round = tied.decided_for(tie.leaders.filter(leader => leader.party != 0))
+  expect round.winners() == [1, 1, 2] and round.awards.map(award => award.rank) == [0, 1, 1]
+  expect round.seats_waiting() == 0 and round.seats_decided() == 2
+  expect round.decided == tie and not round.is_tied(0)
+}
