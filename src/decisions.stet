@@ -1,0 +1,93 @@
+// The committee's tie decisions, as the user enters them in a JSON file.
+import json { Json }
+import ./election { Name, Seats }
+import ./round { Entrant, Round }
+
+pub data Decisions { districts: Map<Text, Decision> = Map(), compensation: Decision? = none }
+
+pub Decisions is Json
+
+// It names the whole tie, so that it can't outlive a recount that changes who's in it.
+pub data Decision { tied: List<Text>, winners: List<Text> }
+
+// Its district is none if the decision is for the compensation round.
+pub data BadDecision { district: Text?, misfit: Misfit }
+
+pub type Misfit =
+  | unknown_district
+  | no_tie
+  | waits_for_district
+  | other_parties(tied: List<Name>)
+  | winner_count(given: Size, seats: Seats)
+  | repeated_winner(Text)
+  | untied_winner(Text)
+
+pub BadDecision is Shown {
+  fn text(self) -> Text {
+    place = if @district is some(name) { "district {name}" } else { "compensation" }
+    reason = match @misfit {
+      :unknown_district => "the election has no such district"
+      :no_tie => "that round has no tie"
+      :waits_for_district => "that round is only waiting for a district tie"
+      :other_parties(tied) => "\"tied\" must name these parties, once each: {tied.join(", ")}"
+      :winner_count(given, seats) =>
+        "it has {given.with_noun("winner", "winners")} for {seats.with_noun("seat", "seats")}"
+      :repeated_winner(name) => "the winner {name} is named twice"
+      :untied_winner(name) => "the winner {name} isn't in the tie"
+    }
+
+    "the decision for {place} can't be used: {reason}"
+  }
+}
+
+pub fn Decisions.parse(source: [u8]) -> Decisions { json.decode_strict<Decisions>(source) }
+
+// Whether the decision names just the parties in the round's open tie, and one for each tied seat.
+pub spec fn Decision.fits(self, round: Round, parties: [Name]) -> Bool {
+  round.waiting is some(tie)
+    and tie.cause == :tie
+    and are_names_of(@tied, tie.leaders, parties)
+    and @winners.size == tie.seats
+    and @winners.all_distinct(name => name)
+    and every name in @winners { @tied.has(name) }
+}
+
+// Whether the round's tie was between the decision's parties, and went to its winners.
+pub spec fn Decision.is_made_in(self, round: Round, parties: [Name]) -> Bool {
+  round.decided is some(tie)
+    and are_names_of(@tied, tie.leaders, parties)
+    and are_names_of(@winners, round.chosen().map(award => award.winner), parties)
+}
+
+spec fn are_names_of(names: [Text], entrants: [Entrant], parties: [Name]) -> Bool {
+  (every entrant in entrants { entrant.party < parties.size })
+    and is_permutation(names, entrants.map(entrant => parties[entrant.party]))
+}
+
+// Returns the round with its tie decided, or fails with the Misfit.
+pub fn Decision.apply(self, round: Round, parties: [Name]) -> Round {
+  claim succeeds == @fits(round, parties)
+  claim if succeeds {
+    @is_made_in(result, parties)
+      and result.contest == round.contest
+      and result.earned() == round.awards
+      and result.decided == round.waiting
+  }
+
+  tie = round.waiting else fail Misfit.no_tie
+  if tie.cause == :earlier_tie { fail Misfit.waits_for_district }
+
+  tied = tie.leaders.map(leader => parties[leader.party]).sorted()
+  if @tied.sorted() != tied { fail Misfit.other_parties(tied) }
+  if @winners.size != tie.seats { fail Misfit.winner_count(@winners.size, tie.seats) }
+
+  var winners = List<Entrant>()
+  for name in @winners.sorted() {
+    winner = tie.leaders.first_where(leader => parties[leader.party] == name)
+      else fail Misfit.untied_winner(name)
+    if winners.has(winner) { fail Misfit.repeated_winner(name) }
+    winners.push(winner)
+  }
+
+  round.decided_for(winners)
+}
