@@ -1,4 +1,5 @@
 // The exact allocation: a round in each district, and a compensation round for the remaining seats.
+import ./decisions { BadDecision, Decision, Decisions }
 import ./election { Party, Seats }
 import ./election_rules { Rules }
 import ./fraction { Share }
@@ -27,6 +28,11 @@ pub fn Allocation.seats_waiting(self) -> Seats {
   claim result == waiting_in(self)
 
   @districts.sum(round => round.seats_waiting()) + @compensation.seats_waiting()
+}
+
+// Returns how many of the awarded seats went by a tie decision.
+pub fn Allocation.seats_decided(self) -> Seats {
+  @districts.sum(round => round.seats_decided()) + @compensation.seats_decided()
 }
 
 // Returns the seats that are neither awarded nor waiting, since no party may have them.
@@ -140,8 +146,32 @@ pub spec fn Allocation.follows(self, rules: Rules, totals: Totals) -> Bool {
         - @districts.sum(round => round.waiting?.seats else 0)
 }
 
-pub fn allocate(rules: Rules, totals: Totals) -> Allocation {
-  claim if succeeds { result.follows(rules, totals) }
+spec fn is_decided_by(round: Round, decision: Decision?, totals: Totals) -> Bool {
+  if decision is some(made) {
+    made.is_made_in(round, totals.parties)
+  } else {
+    round.decided is none
+  }
+}
+
+// Whether every decision was carried out in its own round, and no other tie was decided.
+pub spec fn Allocation.obeys(self, decisions: Decisions, totals: Totals) -> Bool {
+  opaque
+
+  @districts.size == totals.districts.size
+    and (every name, _ in decisions.districts {
+      any district in totals.districts { district.name == name }
+    })
+    and (every at, round in @districts {
+      is_decided_by(round, decisions.districts.get(totals.districts[at].name), totals)
+    })
+    and is_decided_by(@compensation, decisions.compensation, totals)
+}
+
+pub fn allocate(rules: Rules, totals: Totals, decisions: Decisions = Decisions {}) -> Allocation {
+  claim if succeeds {
+    result.follows(rules, totals) and result.obeys(decisions, totals)
+  }
 
   // Every seat is accounted for.
   claim if succeeds {
@@ -157,27 +187,48 @@ pub fn allocate(rules: Rules, totals: Totals) -> Allocation {
     }
   }
 
-  // An election is refused only if no party could take a compensation seat.
-  claim if fails { nobody_qualifies(rules, totals) }
+  // Unless a decision is at fault, an election is refused only if no party could take a
+  // compensation seat.
+  claim if fails {
+    nobody_qualifies(rules, totals) or (fails BadDecision(_) and not decisions.is_empty())
+  }
 
-  allocation = hold_rounds(rules, totals)
+  allocation = hold_rounds(rules, totals, decisions)
   if allocation.seats_unfilled() > 0 { fail NobodyQualifies {} }
   allocation
 }
 
 // Holds every round, even in an election that has to be refused, whose last seats stay unfilled.
-pub fn hold_rounds(rules: Rules, totals: Totals) -> Allocation {
-  claim result.follows(rules, totals)
-  claim awarded_in(result) + waiting_in(result) + result.seats_unfilled() == totals.council_seats
-  claim if result.seats_unfilled() > 0 { nobody_qualifies(rules, totals) }
-  claim every party: Party {
-    if is_below(rules.thresholds.compensation, party, totals) {
-      not result.compensation.involves(party)
+pub fn hold_rounds(
+  rules: Rules,
+  totals: Totals,
+  decisions: Decisions = Decisions {},
+) -> Allocation {
+  claim if decisions.is_empty() { succeeds }
+  claim if succeeds {
+    result.follows(rules, totals) and result.obeys(decisions, totals)
+  }
+
+  claim if succeeds {
+    awarded_in(result) + waiting_in(result) + result.seats_unfilled() == totals.council_seats
+  }
+
+  claim if succeeds and result.seats_unfilled() > 0 { nobody_qualifies(rules, totals) }
+  claim if succeeds {
+    every party: Party {
+      if is_below(rules.thresholds.compensation, party, totals) {
+        not result.compensation.involves(party)
+      }
     }
   }
 
+  check_districts_exist(decisions, totals)
   contenders = qualified(totals, rules.thresholds.district)
-  districts = totals.districts.map(district => district_round(rules, district, contenders))
+  districts = totals.districts.map(district => {
+    round = district_round(rules, district, contenders)
+    decide(round, decisions.districts.get(district.name), district.name, totals)
+  })
+
   remaining = totals.council_seats
     - districts.sum(round => round.awards.size)
     - districts.sum(round => round.seats_waiting())
@@ -189,8 +240,8 @@ pub fn hold_rounds(rules: Rules, totals: Totals) -> Allocation {
   })
 
   undecided = parties.filter(party => districts.any(round => round.is_tied(party)))
-  compensation =
-    Round.fill(Contest { seats: remaining, entrants, method: :divisors(rules.divisors), undecided })
+  contest = Contest { seats: remaining, entrants, method: :divisors(rules.divisors), undecided }
+  compensation = decide(Round.fill(contest), decisions.compensation, none, totals)
   prove every at, round in districts {
     is_contest_of(totals.districts[at], round.contest, rules, totals)
   }
@@ -201,6 +252,33 @@ pub fn hold_rounds(rules: Rules, totals: Totals) -> Allocation {
 
   prove is_compensation_after(districts, compensation.contest, rules, totals)
   Allocation { districts, compensation }
+}
+
+fn check_districts_exist(decisions: Decisions, totals: Totals) {
+  claim succeeds == every name, _ in decisions.districts {
+    any district in totals.districts { district.name == name }
+  }
+
+  names = Set<Text>.of(totals.districts.map(district => district.name))
+  for name, _ in decisions.districts {
+    if not names.has(name) {
+      fail BadDecision { district: name, misfit: :unknown_district }
+    }
+  }
+}
+
+// Carries out the round's decision, if it has one. The district is none for compensation.
+fn decide(take round: Round, decision: Decision?, district: Str?, totals: Totals) -> Round {
+  proved require round.decided is none
+  claim fails == (decision is some(made) and not made.fits(round, totals.parties))
+  claim if succeeds {
+    is_decided_by(result, decision, totals)
+      and result.contest == round.contest
+      and result.awards.size + result.seats_waiting() == round.awards.size + round.seats_waiting()
+  }
+
+  made = decision else return round
+  made.apply(round, totals.parties) catch misfit { fail BadDecision { district, misfit } }
 }
 
 // Returns the parties that have votes, and at least the threshold's share of all that were cast.
@@ -228,7 +306,7 @@ fn district_round(rules: Rules, district: DistrictTotals, parties: [Party]) -> R
   proved require parties.all_distinct(party => party)
   claim result.awards.size + result.seats_waiting() <= district.seats
   claim result.contest.seats == district.seats and result.contest.undecided.is_empty()
-  claim is_method_of(district, result.contest.method, rules)
+  claim is_method_of(district, result.contest.method, rules) and result.decided is none
   claim result.contest.entrants.map(entrant => entrant.party) == parties
   claim every entrant in result.contest.entrants {
     district.votes.get(entrant.party) == entrant.votes and entrant.held == 0

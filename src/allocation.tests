@@ -2,7 +2,7 @@ import random
 import ./fraction { Fraction }
 import ./model { Outcome }
 import ./round { Waiting }
-import ./samples { Small, estonia, totals_of }
+import ./samples { OneToFour, Small, decision, draw_lots, estonia, totals_of }
 
 fn winners(round: Round) -> List<Party> { round.awards.map(award => award.winner.party) }
 
@@ -59,6 +59,51 @@ test "one vote in the largest possible election decides a seat" {
   expect allocate(estonia(), totals_of(1, [(1, [half, half])])).seats_waiting() == 1
 }
 
+fn for_district(name: Str, made: Decision) -> Decisions {
+  var decisions = Decisions {}
+  decisions.districts[name] = made
+  decisions
+}
+
+test "a district tie's winners skip a divisor, so its loser leads in compensation" {
+  totals = totals_of(4, [(3, [75, 75, 75, 75])])
+  allocation = allocate(estonia(), totals, for_district("1", decision("ABCD", "ABD")))
+  expect winners(allocation.districts[0]) == [0, 1, 3] and winners(allocation.compensation) == [2]
+  expect allocation.seats_decided() == 3 and allocation.seats_waiting() == 0
+}
+
+test "a compensation tie can be decided while other parties' district tie is open" {
+  totals = totals_of(4, [(3, [75, 75, 75, 75, 0, 0]), (0, [0, 0, 0, 0, 100, 100])])
+  allocation = allocate(estonia(), totals, Decisions { compensation: decision("EF", "F") })
+  expect winners(allocation.compensation) == [5] and allocation.seats_waiting() == 3
+}
+
+test "a party below the threshold gets no compensation seat by winning a district tie" {
+  var rules = estonia()
+  rules.thresholds.district = Fraction.whole(0)
+  totals = totals_of(50, [(3, [1, 1, 1, 1]), (0, [0, 0, 0, 99])])
+  allocation = allocate(rules, totals, for_district("1", decision("ABCD", "ABC")))
+  expect winners(allocation.compensation) == List.filled(47, 3)
+}
+
+test "a decision that doesn't fit is refused, with its round" {
+  totals = totals_of(4, [(3, [75, 75, 75, 75]), (0, [0, 0, 0, 0])])
+  made = decision("ABCD", "ABD")
+  expect allocate(estonia(), totals, for_district("3", made)) fails BadDecision {
+    district: "3",
+    misfit: :unknown_district,
+  }
+
+  expect allocate(estonia(), totals, for_district("2", made)) fails BadDecision {
+    district: "2",
+    misfit: :no_tie,
+  }
+
+  expect allocate(estonia(), totals, Decisions {
+    compensation: decision("ABCD", "A"),
+  }) fails BadDecision { district: none, misfit: :waits_for_district }
+}
+
 fn outcome_of(round: Round) -> Outcome {
   Outcome {
     won: round.awards.map(award => (Int(award.rank), award.winner.party)).sorted(),
@@ -111,6 +156,50 @@ test "every award matches the model's, however the district ties are decided" (s
   }
 }
 
+fn after_decision(outcome: Outcome, made: Decision?, totals: Totals) -> Outcome {
+  drawn = made else return outcome
+  expect drawn.tied.sorted() == outcome.tied.map(party => "{totals.parties[party]}")
+  outcome.decided_for(outcome.tied.filter(party => drawn.winners.has(totals.parties[party])))
+}
+
+test "as decisions arrive, awards match the model's, and none is taken back" (
+  small: Small,
+  copies: OneToFour,
+  seed: Int,
+) {
+  (rules, totals) = (small.rules(), small.level_totals(copies))
+  var before = allocate(rules, totals) catch NobodyQualifies(_) { return }
+  for decisions in draw_lots(rules, totals, seed) {
+    allocation = allocate(rules, totals, decisions)
+    districts = List.filled_by(2, at => {
+      made = decisions.districts.get(totals.districts[at].name)
+      after_decision(model.district(rules, totals, at), made, totals)
+    })
+
+    expect allocation.districts.map(round => outcome_of(round)) == districts
+    found = outcome_of(allocation.compensation)
+    holdings = possible_holdings(districts, totals.parties.size)
+    for held in holdings {
+      expected = model.compensation(rules, totals, held)
+      if allocation.compensation.waiting?.cause == :earlier_tie {
+        expect holdings.size > 1 and expected.won.first_items(found.won.size) == found.won
+      } else {
+        expect found == after_decision(expected, decisions.compensation, totals)
+      }
+    }
+
+    rounds = allocation.districts + [allocation.compensation]
+    for at, earlier in before.districts + [before.compensation] {
+      expect rounds[at].awards.first_items(earlier.awards.size) == earlier.awards
+    }
+
+    expect allocation.seats_awarded() + allocation.seats_waiting() == totals.council_seats
+    before = allocation
+  }
+
+  expect before.seats_awarded() == totals.council_seats
+}
+
 // Lists what a round gives to each party by name, in an order that doesn't depend on the input's.
 fn by_name(round: Round, totals: Totals) -> (List<(Int, Text)>, List<Text>, Int) {
   outcome = outcome_of(round)
@@ -118,24 +207,37 @@ fn by_name(round: Round, totals: Totals) -> (List<(Int, Text)>, List<Text>, Int)
   (won.sorted(), outcome.tied.map(party => "{totals.parties[party]}").sorted(), outcome.tied_seats)
 }
 
-test "the order of the parties and the districts changes nothing" (small: Small, seed: Int) {
-  (rules, totals) = (small.rules(), small.totals())
+fn shuffle(totals: Totals, seed: Int) -> Totals {
   var order: List<Party> = [0, 1, 2, 3], rng = random.new(seed)
   rng.shuffle(edit order)
-  shuffled = Totals {
+  Totals {
     council_seats: totals.council_seats,
     parties: order.map(party => totals.parties[party]),
     districts: totals.districts.reversed().map(district => {
       DistrictTotals { ..district, votes: order.map(party => district.votes[party]) }
     }),
   }
+}
 
-  first = allocate(rules, totals) catch _ {
-    expect allocate(rules, shuffled) fails NobodyQualifies {}
+test "the order of the parties and the districts changes nothing" (small: Small, seed: Int) {
+  expect_same_when_shuffled(small.rules(), small.totals(), Decisions {}, seed)
+}
+
+test "nor does it once ties are decided" (small: Small, copies: OneToFour, seed: Int) {
+  (rules, totals) = (small.rules(), small.level_totals(copies))
+  for decisions in draw_lots(rules, totals, seed) {
+    expect_same_when_shuffled(rules, totals, decisions, seed)
+  }
+}
+
+fn expect_same_when_shuffled(rules: Rules, totals: Totals, decisions: Decisions, seed: Int) {
+  shuffled = shuffle(totals, seed)
+  first = allocate(rules, totals, decisions) catch NobodyQualifies(_) {
+    expect allocate(rules, shuffled, decisions) fails NobodyQualifies {}
     return
   }
 
-  second = allocate(rules, shuffled)
+  second = allocate(rules, shuffled, decisions)
   expect by_name(first.compensation, totals) == by_name(second.compensation, shuffled)
   expect first.districts.map(round => by_name(round, totals))
     == second.districts.reversed().map(round => by_name(round, shuffled))

@@ -40,6 +40,8 @@ pub BadDecision is Shown {
   }
 }
 
+pub spec fn Decisions.is_empty(self) -> Bool { @districts.is_empty() and @compensation is none }
+
 pub fn Decisions.parse(source: [u8]) -> Decisions { json.decode_strict<Decisions>(source) }
 
 // Whether the decision names just the parties in the round's open tie, and one for each tied seat.

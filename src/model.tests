@@ -12,6 +12,12 @@ pub fn Bid.exceeds(self, other: Bid) -> Bool { @top * other.bottom > other.top *
 // `won` has each winner with the number of bids above its own, sorted by that and then by party.
 pub data Outcome { won: List<(Int, Party)>, tied: List<Party>, tied_seats: Int }
 
+// The winners of a tie get its seats together, after all of the round's other seats.
+pub fn Outcome.decided_for(self, winners: [Party]) -> Outcome {
+  won = @won + winners.sorted().map(party => (Int(@won.size), party))
+  Outcome { won, tied: [], tied_seats: 0 }
+}
+
 fn contest(bids: [Bid], seats: Int) -> Outcome {
   var outcome = Outcome { won: [], tied: [], tied_seats: 0 }
   for bid in bids {

@@ -1,7 +1,11 @@
 // Rules and totals that several modules' tests use.
+import random
+import ./allocation { hold_rounds }
+import ./decisions { Decision, Decisions }
 import ./election { Seats, Votes }
 import ./election_rules { Divisors, QuotaFormula, Rules, Thresholds }
 import ./fraction { Fraction }
+import ./round { Round }
 import ./totals { DistrictTotals, Totals }
 
 const estonia_json: Str = embed "../examples/estonia.json"
@@ -62,4 +66,44 @@ pub fn Small.totals(self) -> Totals {
     @districts.sum(district => district.0) + @extra_seats,
     @districts.map(((seats, votes)) => (Seats(seats), votes.map(each => Votes(each)))),
   )
+}
+
+// Parties are written as one word of their letters, as in `decision("ABC", "B")`.
+pub fn decision(tied: Str, winners: Str) -> Decision {
+  Decision {
+    tied: tied.char_list().map(letter => "{letter}"),
+    winners: winners.char_list().map(letter => "{letter}"),
+  }
+}
+
+// Decides the ties one at a time, in any order, until none is left. Returns the decisions as they
+// stand at each step, starting with none.
+pub fn draw_lots(rules: Rules, totals: Totals, seed: Int) -> List<Decisions> {
+  var rng = random.new(seed), decisions = Decisions {}, steps = List<Decisions>()
+  loop {
+    steps.push(decisions)
+    allocation = hold_rounds(rules, totals, decisions)
+    rounds: List<Round> = allocation.districts + [allocation.compensation]
+    open = List.filled_by(rounds.size, at => at).filter(at => rounds[at].waiting?.cause == :tie)
+    at = rng.choice(open) else return steps
+    tie = rounds[at].waiting else panic("the round has a tie")
+    var tied = tie.leaders.map(leader => "{totals.parties[leader.party]}")
+    rng.shuffle(edit tied)
+    drawn = Decision { tied, winners: tied[..tie.seats] }
+    if totals.districts.get(at) is some(district) {
+      decisions.districts[district.name] = drawn
+    } else {
+      decisions.compensation = drawn
+    }
+  }
+}
+
+// Makes ties commoner still, by giving some parties the same votes as A.
+pub fn Small.level_totals(self, copies: OneToFour) -> Totals {
+  var totals = @totals()
+  for edit district in totals.districts {
+    for party in 1..copies { district.votes[party] = district.votes[0] }
+  }
+
+  totals
 }
