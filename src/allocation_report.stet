@@ -18,8 +18,10 @@ pub fn write(allocation: Allocation, totals: Totals) -> Text {
   heading = "Compensation: {seat_count(last.awards.size + last.seats_waiting())}"
   sections.push("{heading}\n{round_lines(last, totals)}")
   sections.push(party_table(allocation, totals))
+  decided = allocation.seats_decided()
+  by_decision = if decided > 0 { " ({decided} by tie decision)" } else { "" }
   sections.push(
-    "{seat_count(totals.council_seats)}: {allocation.seats_awarded()} awarded, "
+    "{seat_count(totals.council_seats)}: {allocation.seats_awarded()} awarded{by_decision}, "
       + "{allocation.seats_waiting()} awaiting a tie decision\n"
   )
 
@@ -32,20 +34,40 @@ pub fn seat_count(seats: Int) -> Text {
 
 // Lists parties with their figures, as in "Oak (491 / 2^0.9)", in order of their names.
 pub fn entrant_list(entrants: [Entrant], round: Round, totals: Totals) -> Text {
-  entrants
-    .map(
-      each => "{totals.parties[each.party]} ({round.contest.method.formula(each.votes, each.held)})"
-    )
-    .sorted()
-    .join(", ")
+  entrants.map(entrant => with_figure(entrant, round, totals)).sorted().join(", ")
+}
+
+fn with_figure(entrant: Entrant, round: Round, totals: Totals) -> Text {
+  "{totals.parties[entrant.party]} ({round.contest.method.formula(entrant.votes, entrant.held)})"
+}
+
+// The parties in a decided tie, with their figures, and the names of its winners.
+pub data DecidedLists { tied: Text, winners: Text }
+
+// Both lists are sorted by the names alone. `entrant_list` sorts the figures along with them, which
+// puts "Oak & Ash" before "Oak", so it could disagree with the list of winners.
+pub fn decided_lists(round: Round, totals: Totals) -> DecidedLists? {
+  tie = try round.decided
+  tied = tie.leaders.sorted_by(leader => totals.parties[leader.party][..])
+  winners = round.awards.last_items(tie.seats).map(award => totals.parties[award.winner.party])
+  DecidedLists {
+    tied: tied.map(leader => with_figure(leader, round, totals)).join(", "),
+    winners: winners.sorted().join(", "),
+  }
 }
 
 // Parties that win together share a line, since neither comes before the other.
 fn round_lines(round: Round, totals: Totals) -> Text {
   var lines = ""
-  for awards in round.awards.chunks_by(award => award.rank) {
+  earned = round.awards.size - round.seats_decided()
+  for awards in round.awards[..earned].chunks_by(award => award.rank) {
     winners = entrant_list(awards.map(award => award.winner), round, totals)
     lines.add("  {seat_numbers(awards[0].rank, awards.size)}: {winners}\n")
+  }
+
+  if decided_lists(round, totals) is some(lists) {
+    seats = seat_numbers(earned, round.seats_decided())
+    lines.add("  {seats}: DECIDED for {lists.winners}, in a tie between {lists.tied}\n")
   }
 
   if round.waiting is some(waiting) {

@@ -1,4 +1,5 @@
 import ./allocation { allocate }
+import ./decisions { Decision, Decisions }
 import ./samples { estonia, totals_of }
 
 test "joint awards, a tie and the seats that wait for it are all shown" {
@@ -24,4 +25,15 @@ test "joint awards, a tie and the seats that wait for it are all shown" {
     7 seats: 2 awarded, 5 awaiting a tie decision
 
     """
+}
+
+test "a decided tie's lists are in order of name, even if one name begins another" {
+  var totals = totals_of(2, [(0, [5, 5, 5])])
+  totals.parties = ["Pine", "Oak & Ash", "Oak"]
+  made = Decision { tied: ["Pine", "Oak", "Oak & Ash"], winners: ["Oak & Ash", "Oak"] }
+  report = write(allocate(estonia(), totals, Decisions { compensation: made }), totals)
+  expect report.lines().has(
+    "  1-2: DECIDED for Oak, Oak & Ash, in a tie between "
+      + "Oak (5 / 1^0.9), Oak & Ash (5 / 1^0.9), Pine (5 / 1^0.9)"
+  )
 }

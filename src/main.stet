@@ -7,7 +7,7 @@ import system
 import ./allocation { NobodyQualifies, allocate }
 import ./allocation_report
 import ./audit { Audit }
-import ./decisions { BadDecision }
+import ./decisions { BadDecision, Decisions }
 import ./election { Election }
 import ./election_rules { Rules }
 import ./fraction { Positive }
@@ -19,12 +19,16 @@ import ./totals { Totals }
 
 // Checks the step that turns vote totals into council seats.
 type Command =
-  | allocate(rules: cli.File, election: cli.File)  // award the seats exactly
+  | allocate(rules: cli.File, election: cli.File, CountOptions)  // award the seats exactly
   | compare(rules: cli.File, election: cli.File)  // check the older module's awards
   | invent(rules: cli.File, InventOptions)  // compare them on invented elections
   | near_ties(rules: cli.File, NearTieOptions)  // compare them on totals that are built to be close
 
 Command is cli.Cli
+
+data CountOptions {
+  decisions: cli.File?,  // the committee's tie decisions
+}
 
 data InventOptions {
   count: Positive = 1000,     // how many elections
@@ -56,8 +60,14 @@ fn read_totals(file: cli.File) -> Totals {
   Totals.from_older_module(election)
 }
 
-fn allocate_seats(rules: Rules, totals: Totals) -> Report {
-  allocation = allocate(rules, totals)
+fn read_decisions(options: CountOptions) -> Decisions {
+  file = options.decisions else return Decisions {}
+  source = io.read(file.path())
+  Decisions.parse(source) catch e { fail BadInput { message: "{file}: {e}" } }
+}
+
+fn allocate_seats(rules: Rules, totals: Totals, decisions: Decisions) -> Report {
+  allocation = allocate(rules, totals, decisions)
   Report {
     text: allocation_report.write(allocation, totals),
     needs_attention: allocation.seats_waiting() > 0,
@@ -135,7 +145,8 @@ fn survey_near_ties(rules: Rules, options: NearTieOptions) -> Report {
 
 fn run(command: Command) -> Report {
   match command {
-    :allocate(rules, election) => allocate_seats(read_rules(rules), read_totals(election))
+    :allocate(rules, election, options) =>
+      allocate_seats(read_rules(rules), read_totals(election), read_decisions(options))
     :compare(rules, election) => compare(read_rules(rules), read_totals(election))
     :invent(rules, options) => survey_invented(read_rules(rules), options)
     :near_ties(rules, options) => survey_near_ties(read_rules(rules), options)

@@ -4,13 +4,22 @@ import server/scenarios { CommandResult, run_command, write_file }
 const estonia: Str = embed "../examples/estonia.json"
 const town: Str = embed "../examples/town.json"
 const tie: Str = embed "../examples/tie.json"
+const d_hondt: Str = embed "../examples/d-hondt.json"
+const harbour: Str = embed "../examples/harbour.json"
+const lots: Str = embed "../examples/lots.json"
 const town_seats: Str = embed "../test/town-seats.txt"
 
 fn with_tool(scene: fn()) {
   scenarios.run(
     main,
     autostart: false,
-    files: [("rules", estonia), ("town", town), ("tie", tie)],
+    files: [
+      ("rules", estonia),
+      ("town", town),
+      ("tie", tie),
+      ("d-hondt", d_hondt),
+      ("harbour", harbour),
+    ],
     scene,
   )
 }
@@ -114,5 +123,135 @@ test "a near tie that differs can be shown, and compared again" with scenarios {
     expect_repeatable("near-ties rules --seats 7")
     expect run_command("near-ties rules --seats 1 --show 1000")
       == refusal("--show is past the last of the 129 elections")
+  })
+}
+
+fn run_decided(command: Str, decisions: Str) -> CommandResult {
+  write_file("lots", decisions)
+  run_command("{command} --decisions lots")
+}
+
+// Four parties tie for Harbour's three seats.
+fn four_way_tie(council_seats: Int, other_district: Str) -> Text {
+  `{"council_seats": `
+    + "{council_seats}"
+    + `, "parties": ["Pine", "Birch", "Oak", "Rowan"], "districts": [`
+    + `{"name": "Harbour", "seats": 3, "stations": [`
+    + `{"Pine": 750, "Birch": 750, "Oak": 750, "Rowan": 750}]}, `
+    + "{other_district}]}"
+}
+
+test "a district's decision lets compensation go on, to a tie of its own" with scenarios {
+  with_tool(() => {
+    decisions = `{"districts": {"Harbour": {"tied": ["Pine", "Birch"], "winners": ["Birch"]}}}`
+    counted = run_decided("allocate d-hondt harbour", decisions)
+    expect counted.exit_code == 1 and counted.stdout == """
+      District Harbour: 3 seats, quota 200
+        1-2: Birch (300 / 200 - 0), Pine (300 / 200 - 0)
+        3: DECIDED for Birch, in a tie between Birch (300 / 200 - 1), Pine (300 / 200 - 1)
+
+      District Hill: 2 seats, quota 200
+        1: Oak (240 / 200 - 0)
+        2: Pine (100 / 200 - 0)
+
+      Compensation: 2 seats
+        1: Pine (400 / 3)
+        2: TIE between Birch (360 / 3), Oak (240 / 2)
+
+      Party  Votes  District  Compensation  Seats
+      Pine     400         2             1      3
+      Birch    360         2             0      2
+      Oak      240         1             0      1
+
+      7 seats: 6 awarded (1 by tie decision), 1 awaiting a tie decision
+
+      """
+  })
+}
+
+test "allocate exits with 0 once every tie is decided" with scenarios {
+  with_tool(() => {
+    counted = run_decided("allocate d-hondt harbour", lots)
+    expect counted.exit_code == 0 and counted.stdout == """
+      District Harbour: 3 seats, quota 200
+        1-2: Birch (300 / 200 - 0), Pine (300 / 200 - 0)
+        3: DECIDED for Birch, in a tie between Birch (300 / 200 - 1), Pine (300 / 200 - 1)
+
+      District Hill: 2 seats, quota 200
+        1: Oak (240 / 200 - 0)
+        2: Pine (100 / 200 - 0)
+
+      Compensation: 2 seats
+        1: Pine (400 / 3)
+        2: DECIDED for Oak, in a tie between Birch (360 / 3), Oak (240 / 2)
+
+      Party  Votes  District  Compensation  Seats
+      Pine     400         2             1      3
+      Birch    360         2             0      2
+      Oak      240         1             1      2
+
+      7 seats: 7 awarded (2 by tie decision), 0 awaiting a tie decision
+
+      """
+  })
+}
+
+test "a decision's seats share a line, and another district's tie may stay open" with scenarios {
+  with_tool(() => {
+    hill = `{"name": "Hill", "seats": 3, "stations": [{"Pine": 450, "Birch": 450}]}`
+    write_file("four", four_way_tie(9, hill))
+    decisions = `{"districts": {"Harbour": {"tied": ["Rowan", "Pine", "Oak", "Birch"], `
+      + `"winners": ["Rowan", "Birch", "Oak"]}}}`
+    counted = run_decided("allocate d-hondt four", decisions)
+    expect counted.exit_code == 1 and counted.stdout == """
+      District Harbour: 3 seats, quota 1000
+        1-3: DECIDED for Birch, Oak, Rowan, in a tie between Birch (750 / 1000 - 0), Oak (750 / 1000 - 0), Pine (750 / 1000 - 0), Rowan (750 / 1000 - 0)
+
+      District Hill: 3 seats, quota 300
+        1-2: Birch (450 / 300 - 0), Pine (450 / 300 - 0)
+        3: TIE between Birch (450 / 300 - 1), Pine (450 / 300 - 1)
+
+      Compensation: 3 seats
+        1-3: WAITING for a district tie, with the lead held by Pine (1200 / 2)
+
+      Party  Votes  District  Compensation  Seats
+      Pine    1200         1             0      1
+      Birch   1200         2             0      2
+      Oak      750         1             0      1
+      Rowan    750         1             0      1
+
+      9 seats: 5 awarded (3 by tie decision), 4 awaiting a tie decision
+
+      """
+  })
+}
+
+test "a decision that can't be used is refused, with its round and the reason" with scenarios {
+  with_tool(() => {
+    command = "allocate d-hondt harbour"
+    for (part, bad, place, reason) in [
+      ("Harbour", "harbour", "district harbour", "the election has no such district"),
+      ("Harbour", "Hill", "district Hill", "that round has no tie"),
+      (
+        `"Pine", `,
+        "",
+        "district Harbour",
+        `"tied" must name these parties, once each: Birch, Pine`,
+      ),
+      (`["Birch"]`, "[]", "district Harbour", "it has 0 winners for 1 seat"),
+      (`["Birch"]`, `["Oak"]`, "district Harbour", "the winner Oak isn't in the tie"),
+      (`["Oak"]`, `["Oak", "Birch"]`, "compensation", "it has 2 winners for 1 seat"),
+    ] {
+      expect run_decided(command, lots.replace(part, bad))
+        == refusal("the decision for {place} can't be used: {reason}")
+    }
+
+    expect run_decided(command, `{"compensation": {"tied": ["Birch", "Oak"], "winners": ["Oak"]}}`)
+      == refusal(
+        "the decision for compensation can't be used: that round is only waiting for a district tie"
+      )
+    expect run_decided(command, `{"district": {}}`)
+      == refusal("lots: line 1: district isn't allowed here. Did you mean districts?")
+    expect run_command("{command} --decisions lost") == refusal(`"lost": no such file or folder`)
   })
 }
