@@ -1,7 +1,8 @@
 // One election, allocated both ways, and a report of how the two compare.
 import ./allocation { Allocation, NobodyQualifies, hold_rounds, waiting_in }
-import ./allocation_report { entrant_list, seat_count }
+import ./allocation_report { decided_lists, entrant_list, seat_count }
 import ./comparison { Difference, every_award_agrees, first_difference }
+import ./decisions { Decisions }
 import ./election { Party }
 import ./election_rules { Rules }
 import ./older { Older, OlderAllocation, OlderAward }
@@ -17,18 +18,22 @@ pub type Audit {
   claim (@difference is none) == every_award_agrees(@exact, @older)
   claim if @difference is some(first) { first.is_first(@exact, @older) }
 
-pub table Verdict | description: Str {
-  agrees          | "every award agrees"
-  other_seats     | "the parties end up with different seats"
-  same_seats      | "the awards differ, but the seats come out the same"
-  settled_tie     | "the older module settles an exact tie"
-  awaits_tie      | "the awards differ, and the final seats await a tie decision"
+pub table Verdict  | description: Str {
+  agrees           | "every award agrees"
+  other_seats      | "the parties end up with different seats"
+  same_seats       | "the awards differ, but the seats come out the same"
+  settled_tie      | "the older module settles an exact tie"
+  awaits_tie       | "the awards differ, and the final seats await a tie decision"
+  against_decision | "the older module goes against a tie decision"
 }
 
-pub fn Audit.of(rules: Rules, totals: Totals) -> Audit {
+pub fn Audit.of(rules: Rules, totals: Totals, decisions: Decisions = Decisions {}) -> Audit {
   // Its two allocations are the exact one and the older module's, for the same rules and totals.
+  // Only the exact one is told the decisions.
   claim if succeeds {
-    result.totals == totals and result.exact.follows(rules, totals)
+    result.totals == totals
+      and result.exact.follows(rules, totals)
+      and result.exact.obeys(decisions, totals)
   }
 
   claim before Older.allocate(given_rules, given_totals) {
@@ -45,11 +50,14 @@ pub fn Audit.of(rules: Rules, totals: Totals) -> Audit {
   // A refusal never hides a difference.
   claim if fails NobodyQualifies(_) {
     last Older.allocate returned answer and any first_difference(exact, older) returned _ {
-      exact.follows(rules, totals) and identical(older, answer) and every_award_agrees(exact, older)
+      exact.follows(rules, totals)
+        and exact.obeys(decisions, totals)
+        and identical(older, answer)
+        and every_award_agrees(exact, older)
     }
   }
 
-  exact = hold_rounds(rules, totals)
+  exact = hold_rounds(rules, totals, decisions)
   older = OlderAllocation.of(rules, totals)
   difference = first_difference(exact, older)
   if difference is none and exact.seats_unfilled() > 0 { fail NobodyQualifies {} }
@@ -75,6 +83,13 @@ spec fn settles_tie(seat: Int, round: Round, older: [OlderAward]) -> Bool {
     and any leader in tie.leaders { leader.party == given.party }
 }
 
+// Whether the older module gave this decided seat to a party that lost the tie.
+spec fn defies_decision(seat: Int, round: Round, older: [OlderAward]) -> Bool {
+  round.earned().size <= seat < round.awards.size
+    and older.get(seat) is some(given)
+    and round.has_loser(given.party)
+}
+
 pub fn Audit.verdict(self) -> Verdict {
   claim (result == :agrees) == (@difference is none)
   claim (result == :agrees) == @agrees()
@@ -87,13 +102,22 @@ pub fn Audit.verdict(self) -> Verdict {
       }
   }
 
+  claim if @difference is some(first) {
+    (result == :against_decision)
+      == if first.district is some(at) {
+        defies_decision(first.seat, @exact.districts[at], @older.districts[at])
+      } else {
+        defies_decision(first.seat, @exact.compensation, @older.compensation)
+      }
+  }
+
   claim if result is :same_seats | :other_seats {
     (result == :same_seats) == every party in 0..@totals.parties.size { @has_same_seats(party) }
   }
 
   // A tie decision can only add to a party's seats. So while one is awaited, the outcome is never
   // called the same, and is called different only if the older module leaves a party short.
-  claim if waiting_in(@exact) > 0 and result != :settled_tie {
+  claim if waiting_in(@exact) > 0 and result is not :settled_tie | :against_decision {
     result != :same_seats
       and (result == :other_seats) == any party in 0..@totals.parties.size { @surplus(party) < 0 }
   }
@@ -102,10 +126,9 @@ pub fn Audit.verdict(self) -> Verdict {
 
   difference = @difference else return :agrees
   round = @exact_round(difference)
-  if difference.seat == round.awards.size
-      and @older_awards(difference).get(difference.seat) is some(given)
-      and round.is_tied(given.party) {
-    return :settled_tie
+  if @older_awards(difference).get(difference.seat) is some(given) {
+    if difference.seat == round.awards.size and round.is_tied(given.party) { return :settled_tie }
+    if round.is_decided_against(given.party, difference.seat) { return :against_decision }
   }
 
   if @exact.seats_waiting() > 0 and not @leaves_a_party_short() { return :awaits_tie }
@@ -118,16 +141,15 @@ pub fn Audit.report(self) -> Text {
     result.starts_with("The first award that differs is seat {first.seat + 1} in ")
   }
 
-  difference =
-    @difference else return "Every award agrees, for {seat_count(@totals.council_seats)}.\n"
+  difference = @difference
+    else return "Every award agrees, for {seat_count(@totals.council_seats)}.\n{@also_lines()}"
   place = @place(difference.district)
   var text = "The first award that differs is seat {difference.seat + 1} in {place}.\n"
   text.add("  older:  {@older_line(difference)}\n")
   text.add("  exact:  {@exact_line(difference)}\n")
   text.add("  effect: {@verdict().description}\n")
   for line in @changed_seats() { text.add("    {line}\n") }
-  for line in @open_seats(difference) { text.add("  also:   {line}\n") }
-  text
+  text + @also_lines()
 }
 
 fn Audit.place(self, district: Size?) -> Text {
@@ -169,12 +191,19 @@ fn Audit.waiting_line(self, round: Round) -> Text? {
   }
 }
 
-// Returns a line for each round whose last seats aren't awarded, unless they're the difference.
-fn Audit.open_seats(self, difference: Difference) -> List<Text> {
+fn Audit.decided_line(self, round: Round) -> Text? {
+  lists = try decided_lists(round, @totals)
+  "a tie for {seat_count(round.seats_decided())} between {lists.tied}, decided for {lists.winners}"
+}
+
+// Has a line for each decided tie, and for each round whose last seats aren't awarded, unless
+// they're the difference.
+fn Audit.also_lines(self) -> Text {
   var lines = List<Text>()
   for at, round in @exact.districts + [@exact.compensation] {
     district: Size? = if at < @exact.districts.size { at } else { none }
-    if difference == (Difference { district, seat: round.awards.size }) { continue }
+    if @decided_line(round) is some(line) { lines.push("in {@place(district)}, {line}") }
+    if @difference == (Difference { district, seat: round.awards.size }) { continue }
     if @waiting_line(round) is some(line) { lines.push("in {@place(district)}, {line}") }
   }
 
@@ -183,7 +212,7 @@ fn Audit.open_seats(self, difference: Difference) -> List<Text> {
     lines.push("{seats} can't be filled, as no party reaches the compensation threshold")
   }
 
-  lines
+  lines.map(line => "  also:   {line}\n").join("")
 }
 
 fn Audit.exact_seats(self, party: Party) -> Int {

@@ -2,7 +2,7 @@ import ./fraction { Fraction }
 import ./invention { Scale, invent }
 import ./model
 import ./older { Older }
-import ./samples { Small, estonia, totals_of }
+import ./samples { OneToFour, Small, decision, draw_lots, estonia, totals_of }
 
 test "a remainder of exactly three quarters is lost to rounding" {
   audit = Audit.of(estonia(), totals_of(7, [(7, [506, 1000, 518])]))
@@ -105,6 +105,67 @@ test "of parties that win together, only those still due a seat are named" {
   expect Audit.of(estonia(), totals_of(2, [(0, [5, 5])]))
     .report()
     .contains("exact:  B (5 / 1^0.9)\n")
+}
+
+// B wins the first seat. Then A, B and C tie for the other two, which are decided for A and C.
+fn against_lots(given: [Party]) -> Audit {
+  compensation = given.map(party => OlderAward { party, figure: 1.0 })
+  Older.allocate.answer_next(OlderAllocation { districts: [[]], compensation })
+  var rules = estonia()
+  rules.divisors.power = Fraction.whole(1)
+  Audit.of(rules, totals_of(3, [(0, [5, 10, 5, 4])]), Decisions {
+    compensation: decision("ABC", "AC"),
+  })
+}
+
+test "a decision's winners may be served in any order" {
+  expect against_lots([1, 0, 2]).verdict() == :agrees
+    and against_lots([1, 2, 0]).verdict() == :agrees
+}
+
+test "when a decided seat goes to the loser, the winners that aren't yet served are named" {
+  effect = "  effect: the older module goes against a tie decision\n"
+  expect against_lots([1, 1, 0]).report().contains("exact:  A (5 / 1), C (5 / 1)\n{effect}")
+  expect against_lots([1, 2, 1]).report().contains("exact:  A (5 / 1)\n{effect}")
+}
+
+test "other differences around a decided tie keep their effects" {
+  expect against_lots([0, 1, 2]).verdict() == :same_seats
+  expect against_lots([1, 0, 0]).verdict() == :other_seats  // a winner is served twice
+  expect against_lots([1, 0, 3]).verdict() == :other_seats  // D wasn't in the tie
+  expect against_lots([1, 0]).verdict() == :other_seats
+  expect against_lots([1, 0, 2, 1]).verdict() == :other_seats  // the loser's seat is an extra one
+}
+
+test "every report lists the decided ties, in round order among the waiting seats" (
+  small: Small,
+  copies: OneToFour,
+  seed: Int,
+  first_winners: List<Party>?,
+) {
+  (rules, totals) = (small.rules(), small.level_totals(copies))
+  for decisions in draw_lots(rules, totals, seed) {
+    if first_winners is some(parties) {
+      awards = parties.map(party => OlderAward { party: party % 4, figure: 1.0 })
+      Older.allocate.answer_next(OlderAllocation { districts: [awards, []], compensation: [] })
+    }
+
+    audit = Audit.of(rules, totals, decisions) catch NobodyQualifies(_) { continue }
+    lines = audit.report().lines()
+    places = lines.filter_map(line => line.strip_prefix("  also:   in ")?.cut(',').0)
+    expect places == ["district 1", "district 2", "compensation"].filter(place => places.has(place))
+
+    for (place, made) in [
+      ("district 1", decisions.districts.get("1")),
+      ("district 2", decisions.districts.get("2")),
+      ("compensation", decisions.compensation),
+    ] {
+      line = lines.first_where(line => line.starts_with("  also:   in {place}, ")) else ""
+      (tie, winners) = line.cut_text(", decided for ")
+      expect (winners else "") == (made?.winners.sorted().join(", ") else "")
+      if made is some(drawn) { expect drawn.tied.all(name => tie.contains(" {name} (")) }
+    }
+  }
 }
 
 // A rule that older.py passed on wrongly would be reported as the older module's mistake.

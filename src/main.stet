@@ -20,7 +20,7 @@ import ./totals { Totals }
 // Checks the step that turns vote totals into council seats.
 type Command =
   | allocate(rules: cli.File, election: cli.File, CountOptions)  // award the seats exactly
-  | compare(rules: cli.File, election: cli.File)  // check the older module's awards
+  | compare(rules: cli.File, election: cli.File, CountOptions)  // check the older module's awards
   | invent(rules: cli.File, InventOptions)  // compare them on invented elections
   | near_ties(rules: cli.File, NearTieOptions)  // compare them on totals that are built to be close
 
@@ -74,16 +74,17 @@ fn allocate_seats(rules: Rules, totals: Totals, decisions: Decisions) -> Report 
   }
 }
 
-fn compare(rules: Rules, totals: Totals) -> Report {
+fn compare(rules: Rules, totals: Totals, decisions: Decisions) -> Report {
   claim if succeeds {
     any Audit.of returned audit {
       audit.exact.follows(rules, totals)
+        and audit.exact.obeys(decisions, totals)
         and result.needs_attention == not audit.agrees()
         and result.text.starts_with("Every award agrees") == audit.agrees()
     }
   }
 
-  audit = Audit.of(rules, totals)
+  audit = Audit.of(rules, totals, decisions)
   Report { text: audit.report(), needs_attention: audit.verdict() != :agrees }
 }
 
@@ -147,7 +148,8 @@ fn run(command: Command) -> Report {
   match command {
     :allocate(rules, election, options) =>
       allocate_seats(read_rules(rules), read_totals(election), read_decisions(options))
-    :compare(rules, election) => compare(read_rules(rules), read_totals(election))
+    :compare(rules, election, options) =>
+      compare(read_rules(rules), read_totals(election), read_decisions(options))
     :invent(rules, options) => survey_invented(read_rules(rules), options)
     :near_ties(rules, options) => survey_near_ties(read_rules(rules), options)
   }

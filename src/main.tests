@@ -228,7 +228,7 @@ test "a decision's seats share a line, and another district's tie may stay open"
 
 test "a decision that can't be used is refused, with its round and the reason" with scenarios {
   with_tool(() => {
-    command = "allocate d-hondt harbour"
+    command = each("allocate d-hondt harbour", "compare d-hondt harbour")
     for (part, bad, place, reason) in [
       ("Harbour", "harbour", "district harbour", "the election has no such district"),
       ("Harbour", "Hill", "district Hill", "that round has no tie"),
@@ -253,5 +253,63 @@ test "a decision that can't be used is refused, with its round and the reason" w
     expect run_decided(command, `{"district": {}}`)
       == refusal("lots: line 1: district isn't allowed here. Did you mean districts?")
     expect run_command("{command} --decisions lost") == refusal(`"lost": no such file or folder`)
+  })
+}
+
+test "compare agrees with decisions that went the older module's way, and lists them"
+    with scenarios {
+  with_tool(() => {
+    decisions = `{"districts": {"Harbour": {"tied": ["Pine", "Birch"], "winners": ["Pine"]}}, `
+      + `"compensation": {"tied": ["Oak", "Birch"], "winners": ["Birch"]}}`
+    compared = run_decided("compare d-hondt harbour", decisions)
+    expect compared.exit_code == 0 and compared.stdout == """
+      Every award agrees, for 7 seats.
+        also:   in district Harbour, a tie for 1 seat between Birch (300 / 200 - 1), Pine (300 / 200 - 1), decided for Pine
+        also:   in compensation, a tie for 1 seat between Birch (360 / 3), Oak (240 / 2), decided for Birch
+
+      """
+  })
+}
+
+test "compare says when the older module goes against a decision" with scenarios {
+  with_tool(() => {
+    compared = run_decided("compare d-hondt harbour", lots)
+    expect compared.exit_code == 1 and compared.stdout == """
+      The first award that differs is seat 3 in district Harbour.
+        older:  Pine (float 0.5)
+        exact:  Birch (300 / 200 - 1)
+        effect: the older module goes against a tie decision
+          Birch: older 3, exact 2
+          Oak: older 1, exact 2
+        also:   in district Harbour, a tie for 1 seat between Birch (300 / 200 - 1), Pine (300 / 200 - 1), decided for Birch
+        also:   in compensation, a tie for 1 seat between Birch (360 / 3), Oak (240 / 2), decided for Oak
+
+      """
+  })
+}
+
+test "compare goes on past a decided tie, and finds the rounding error after it" with scenarios {
+  with_tool(() => {
+    parish =
+      `{"name": "Parish", "seats": 7, "stations": [{"Pine": 506, "Birch": 1000, "Oak": 518}]}`
+    write_file("four", four_way_tie(10, parish))
+    decisions = `{"districts": {"Harbour": {"tied": ["Pine", "Birch", "Oak", "Rowan"], `
+      + `"winners": ["Oak", "Pine", "Birch"]}}}`
+    compared = run_decided("compare rules four", decisions)
+    expect compared.exit_code == 1 and compared.stdout == """
+      The first award that differs is seat 7 in district Parish.
+        older:  no award
+        exact:  Pine (506 / (2024/7) - 1)
+        effect: the parties end up with different seats
+          Pine: older 2, exact 3
+          Rowan: older 1, exact 0
+        also:   in district Harbour, a tie for 3 seats between Birch (750 / 1000 - 0), Oak (750 / 1000 - 0), Pine (750 / 1000 - 0), Rowan (750 / 1000 - 0), decided for Birch, Oak, Pine
+
+      """
+
+    expect run_decided("compare rules four", decisions.replace(`, "Rowan"`, "")) == refusal(
+      "the decision for district Harbour can't be used: "
+        + `"tied" must name these parties, once each: Birch, Oak, Pine, Rowan`
+    )
   })
 }

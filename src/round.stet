@@ -152,6 +152,17 @@ pub fn Round.is_tied(self, party: Party) -> Bool {
   @waiting is some(waiting) and waiting.leaders.any(leader => leader.party == party)
 }
 
+// Whether this seat went by a decision that the party lost.
+pub fn Round.is_decided_against(self, party: Party, seat: Size) -> Bool {
+  claim result == (@earned().size <= seat < @awards.size and @has_loser(party))
+
+  tie = @decided else return false
+  first = @awards.size - tie.seats
+  first <= seat < @awards.size
+    and tie.leaders.any(leader => leader.party == party)
+    and not @awards[first..].any(award => award.winner.party == party)
+}
+
 // Whether the party wins a seat in this round, or is named as a leader for one, even in vain.
 pub spec fn Round.involves(self, party: Party) -> Bool {
   (any award in @awards { award.winner.party == party }) or @is_last_leader(party)

@@ -57,6 +57,7 @@ pub fn Survey.has_allocated_any(self) -> Bool { not @counts.is_empty() }
 pub fn Survey.report(self) -> Text {
   var rows: List<List<Text>> = [["{@elections}", "elections"]]
   for verdict in Verdict.all {
+    if verdict == :against_decision { continue }  // A survey's elections have no decisions.
     rows.push(["{@counts.get(verdict) else 0}", verdict.description])
   }
 
