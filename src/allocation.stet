@@ -5,7 +5,7 @@ import ./election_rules { Rules }
 import ./fraction { Share }
 import ./method { Method, exact_quota, quota_for }
 import ./ratio { Ratio }
-import ./round { Contest, Entrant, Round }
+import ./round { Contest, Entrant, Round, only_entrants_are_involved }
 import ./totals { DistrictTotals, Totals }
 
 pub data Allocation { districts: List<Round>, compensation: Round }
@@ -224,10 +224,16 @@ pub fn hold_rounds(
 
   check_districts_exist(decisions, totals)
   contenders = qualified(totals, rules.thresholds.district)
-  districts = totals.districts.map(district => {
+  var districts = List<Round>()
+  for done, district in totals.districts {
+    invariant districts.size == done and every at, round in districts {
+      is_contest_of(totals.districts[at], round.contest, rules, totals)
+        and is_decided_by(round, decisions.districts.get(totals.districts[at].name), totals)
+    }
+
     round = district_round(rules, district, contenders)
-    decide(round, decisions.districts.get(district.name), district.name, totals)
-  })
+    districts.push(decide(round, decisions.districts.get(district.name), district.name, totals))
+  }
 
   remaining = totals.council_seats
     - districts.sum(round => round.awards.size)
@@ -250,6 +256,7 @@ pub fn hold_rounds(
     entrant.votes == votes_of(entrant.party, totals)
   }
 
+  proof only_entrants_are_involved(compensation)
   prove is_compensation_after(districts, compensation.contest, rules, totals)
   Allocation { districts, compensation }
 }

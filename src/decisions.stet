@@ -17,7 +17,7 @@ pub type Misfit =
   | unknown_district
   | no_tie
   | waits_for_district
-  | other_parties(tied: List<Name>)
+  | other_parties(tied: List<Text>)
   | winner_count(given: Size, seats: Seats)
   | repeated_winner(Text)
   | untied_winner(Text)
@@ -79,17 +79,35 @@ pub fn Decision.apply(self, round: Round, parties: [Name]) -> Round {
   tie = round.waiting else fail Misfit.no_tie
   if tie.cause == :earlier_tie { fail Misfit.waits_for_district }
 
-  tied = tie.leaders.map(leader => parties[leader.party]).sorted()
-  if @tied.sorted() != tied { fail Misfit.other_parties(tied) }
+  tied: List<Text> = tie.leaders.map(leader => parties[leader.party])
+  if not are_same_names(@tied, tied) { fail Misfit.other_parties(tied.sorted()) }
   if @winners.size != tie.seats { fail Misfit.winner_count(@winners.size, tie.seats) }
 
   var winners = List<Entrant>()
-  for name in @winners.sorted() {
-    winner = tie.leaders.first_where(leader => parties[leader.party] == name)
-      else fail Misfit.untied_winner(name)
-    if winners.has(winner) { fail Misfit.repeated_winner(name) }
-    winners.push(winner)
+  named = @winners.sorted()
+  proof permutation_distinct(named, @winners, name => name)
+  for done, name in named {
+    invariant winners.size == done and named[..done].all_distinct(each => each)
+    invariant every at, winner in winners {
+      tie.leaders.has(winner) and parties[winner.party] == named[at] and tied.has(named[at])
+    }
+
+    if named[..done].has(name) { fail Misfit.repeated_winner(name) }
+    winners.push(tie.leaders[tied.find(name) else fail Misfit.untied_winner(name)])
   }
 
+  prove winners.map(winner => parties[winner.party]) == named
   round.decided_for(winners)
+}
+
+fn are_same_names(some_names: [Text], others: [Text]) -> Bool {
+  claim result == is_permutation(some_names, others)
+
+  (first, second) = (some_names.sorted(), others.sorted())
+  prove is_permutation(first, some_names) and is_permutation(second, others)
+  prove if is_permutation(first, second) { first == second } by {
+    permutation_sorted(first, second, (a, b) => a < b)
+  }
+
+  first == second
 }

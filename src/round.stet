@@ -175,6 +175,29 @@ pub spec fn Round.has_loser(self, party: Party) -> Bool {
     and every award in @chosen() { award.winner.party != party }
 }
 
+pub proof fn only_entrants_are_involved(round: Round) {
+  claim every party: Party {
+    if round.involves(party) {
+      any entrant in round.contest.entrants { entrant.party == party }
+    }
+  }
+
+  winners_are_entrants(round.contest, round.earned())
+  prove round.awards == round.earned() + round.chosen()
+}
+
+// A decision gives one seat to each party that leads and didn't lose it, and none to any other.
+pub proof fn decision_adds(round: Round, entrant: Entrant) {
+  require round.decided is not none, round.contest.entrants.has(entrant)
+  claim entrant.held_after(round.awards)
+    == entrant.held_after(round.earned())
+      + Int(round.contest.is_led_by(entrant, round.earned()) and not round.has_loser(entrant.party))
+
+  prove round.awards == round.earned() + round.chosen()
+
+  counts_once(round.chosen().map(award => award.winner), entrant.party)
+}
+
 pub proof fn ranks_never_fall(round: Round) {
   claim every at, award in round.awards {
     award.rank <= at and every earlier in 0..at { round.awards[earlier].rank <= award.rank }
@@ -191,6 +214,23 @@ pub proof fn nobody_is_passed_over(round: Round, award: Award, entrant: Entrant)
     or (round.chosen().has(award) and round.has_loser(entrant.party))
 
   winners_beat(round.contest, round.earned(), entrant)
+  if round.decided is some(tie) {
+    (contest, earned) = (round.contest, round.earned())
+    decision_adds(round, entrant)
+    prove round.awards == earned + round.chosen()
+    if earned.has(award) {
+      still_beats(contest, award, entrant, earned, round.awards)
+    } else if not round.has_loser(entrant.party) {
+      prove tie.leaders.has(award.winner)
+      prove every winner in contest.entrants {
+        if award.winner.is_standing_of(winner, earned) and contest.is_led_by(winner, earned) {
+          contest.beats(award, entrant, round.awards)
+        }
+      } by {
+        leader_beats(contest, award, winner, entrant, earned, round.awards)
+      }
+    }
+  }
 }
 
 // Whether the figure that won the award is above any that the entrant has after these awards.

@@ -158,3 +158,13 @@ proof fn earned_ranks_never_fall(contest: Contest, awards: [Award]) {
 
   if awards.last() is some(last) { earned_ranks_never_fall(contest, awards[..last.rank]) }
 }
+
+proof fn winners_are_entrants(contest: Contest, awards: [Award]) {
+  require contest.has_earned(awards)
+  decreases awards.size
+  claim every award in awards {
+    any entrant in contest.entrants { entrant.party == award.winner.party }
+  }
+
+  if awards.last() is some(last) { winners_are_entrants(contest, awards[..last.rank]) }
+}
