@@ -1,6 +1,6 @@
 // One round of an allocation: a district, or the compensation round. Both give each seat in turn to
 // the party with the highest figure.
-part proofs/round, proofs/round_order
+part proofs/round, proofs/round_decisions, proofs/round_order
 
 import ./election { Party, Seats, Votes }
 import ./figure { Figure, highest, is_highest }
@@ -273,6 +273,38 @@ pub proof fn order_settles_nothing(first: Round, second: Round, one: Entrant, tw
 
   end_level(first, second)
   wait_alike(first, second, one, twin)
+}
+
+// Whether the later contest is this one, after its `undecided` parties may have won more seats.
+pub spec fn Contest.may_become(self, later: Contest) -> Bool {
+  @seats == later.seats
+    and @method == later.method
+    and (every one in @entrants {
+      any twin in later.entrants { twin.party == one.party }
+    })
+    and (every twin in later.entrants {
+      any one in @entrants { twin.party == one.party }
+    })
+    and every one in @entrants {
+      every twin in later.entrants {
+        if twin.party == one.party {
+          twin.votes == one.votes > 0
+            and twin.held >= one.held
+            and (@undecided.has(one.party)
+              or (twin.held == one.held and not later.undecided.has(one.party)))
+        }
+      }
+    }
+}
+
+// The seats that a round's figures awarded stand, however the earlier ties are decided.
+pub proof fn earned_seats_stand(round: Round, later: Round, party: Party) {
+  require round.contest.may_become(later.contest)
+  claim round.earned().count(award => award.winner.party == party)
+    <= later.earned().count(award => award.winner.party == party)
+
+  ranks_stand(round.contest, round.earned(), later)
+  winners_are_entrants(round.contest, round.earned())
 }
 
 // Gives out as many of the contest's seats as the figures decide.
