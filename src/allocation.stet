@@ -1,11 +1,13 @@
 // The exact allocation: a round in each district, and a compensation round for the remaining seats.
-import ./decisions { BadDecision, Decision, Decisions }
-import ./election { Party, Seats }
+part proofs/allocation
+
+import ./decisions { BadDecision, Decision, Decisions, chosen_by_name }
+import ./election { Name, Party, Seats }
 import ./election_rules { Rules }
 import ./fraction { Share }
 import ./method { Method, exact_quota, quota_for }
 import ./ratio { Ratio }
-import ./round { Contest, Entrant, Round, only_entrants_are_involved }
+import ./round { Award, Contest, Entrant, Round, earned_seats_stand, only_entrants_are_involved }
 import ./totals { DistrictTotals, Totals }
 
 pub data Allocation { districts: List<Round>, compensation: Round }
@@ -213,6 +215,15 @@ pub fn hold_rounds(
     awarded_in(result) + waiting_in(result) + result.seats_unfilled() == totals.council_seats
   }
 
+  // Decisions have no part in a district's figures.
+  claim if succeeds {
+    result.districts.size == totals.districts.size and every at, round in result.districts {
+      round.stems_from(
+        district_round(rules, totals.districts[at], qualified(totals, rules.thresholds.district))
+      )
+    }
+  }
+
   claim if succeeds and result.seats_unfilled() > 0 { nobody_qualifies(rules, totals) }
   claim if succeeds {
     every party: Party {
@@ -229,6 +240,7 @@ pub fn hold_rounds(
     invariant districts.size == done and every at, round in districts {
       is_contest_of(totals.districts[at], round.contest, rules, totals)
         and is_decided_by(round, decisions.districts.get(totals.districts[at].name), totals)
+        and round.stems_from(district_round(rules, totals.districts[at], contenders))
     }
 
     round = district_round(rules, district, contenders)
@@ -261,6 +273,35 @@ pub fn hold_rounds(
   Allocation { districts, compensation }
 }
 
+spec fn wins(awards: [Award], party: Party) -> Int {
+  awards.count(award => award.winner.party == party)
+}
+
+// Whether each round gives the party at least the seats that it had before.
+pub spec fn Allocation.keeps_seats(self, party: Party, before: Allocation) -> Bool {
+  @districts.size == before.districts.size
+    and (every at, round in @districts {
+      wins(round.awards, party) >= wins(before.districts[at].awards, party)
+    })
+    and wins(@compensation.awards, party) >= wins(before.compensation.awards, party)
+}
+
+// No decision takes back a seat that was awarded without it, in any round.
+pub proof fn no_seat_is_taken_back(
+  rules: Rules,
+  totals: Totals,
+  fewer: Decisions,
+  more: Decisions,
+  party: Party,
+) {
+  require totals.parties.all_distinct(name => name), more.includes(fewer)
+  require hold_rounds(rules, totals, fewer) succeeds, hold_rounds(rules, totals, more) succeeds
+  claim hold_rounds(rules, totals, more).keeps_seats(party, hold_rounds(rules, totals, fewer))
+
+  (before, after) = (hold_rounds(rules, totals, fewer), hold_rounds(rules, totals, more))
+  seats_stand(rules, totals, fewer, more, before, after, party)
+}
+
 fn check_districts_exist(decisions: Decisions, totals: Totals) {
   claim succeeds == every name, _ in decisions.districts {
     any district in totals.districts { district.name == name }
@@ -280,7 +321,7 @@ fn decide(take round: Round, decision: Decision?, district: Str?, totals: Totals
   claim fails == (decision is some(made) and not made.fits(round, totals.parties))
   claim if succeeds {
     is_decided_by(result, decision, totals)
-      and result.contest == round.contest
+      and result.stems_from(round)
       and result.awards.size + result.seats_waiting() == round.awards.size + round.seats_waiting()
   }
 

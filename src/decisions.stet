@@ -1,7 +1,7 @@
 // The committee's tie decisions, as the user enters them in a JSON file.
 import json { Json }
-import ./election { Name, Seats }
-import ./round { Entrant, Round }
+import ./election { Name, Party, Seats }
+import ./round { Entrant, Round, counts_once }
 
 pub data Decisions { districts: Map<Text, Decision> = Map(), compensation: Decision? = none }
 
@@ -42,6 +42,12 @@ pub BadDecision is Shown {
 
 pub spec fn Decisions.is_empty(self) -> Bool { @districts.is_empty() and @compensation is none }
 
+// Whether all of the other decisions are among these.
+pub spec fn Decisions.includes(self, others: Decisions) -> Bool {
+  (others.compensation is none or others.compensation == @compensation)
+    and every name, made in others.districts { @districts.get(name) == made }
+}
+
 pub fn Decisions.parse(source: [u8]) -> Decisions { json.decode_strict<Decisions>(source) }
 
 // Whether the decision names just the parties in the round's open tie, and one for each tied seat.
@@ -66,15 +72,24 @@ spec fn are_names_of(names: [Text], entrants: [Entrant], parties: [Name]) -> Boo
     and is_permutation(names, entrants.map(entrant => parties[entrant.party]))
 }
 
+// A decision gives one seat to each of the parties that it names as winners, and none to any other.
+pub proof fn chosen_by_name(round: Round, made: Decision, parties: [Name], party: Party) {
+  require parties.all_distinct(name => name), made.is_made_in(round, parties)
+  claim round.chosen().count(award => award.winner.party == party)
+    == Int(party < parties.size and made.winners.has(parties[party]))
+
+  winners = round.chosen().map(award => award.winner)
+  counts_once(winners, party)
+  prove if party < parties.size {
+    made.winners.has(parties[party])
+      == winners.map(winner => parties[winner.party]).has(parties[party])
+  }
+}
+
 // Returns the round with its tie decided, or fails with the Misfit.
 pub fn Decision.apply(self, round: Round, parties: [Name]) -> Round {
   claim succeeds == @fits(round, parties)
-  claim if succeeds {
-    @is_made_in(result, parties)
-      and result.contest == round.contest
-      and result.earned() == round.awards
-      and result.decided == round.waiting
-  }
+  claim if succeeds { @is_made_in(result, parties) and result.stems_from(round) }
 
   tie = round.waiting else fail Misfit.no_tie
   if tie.cause == :earlier_tie { fail Misfit.waits_for_district }

@@ -63,6 +63,11 @@ pub spec fn Round.chosen(self) -> [Award] { @awards[@earned().size..] }
 // The seats that the figures couldn't award, whether or not they've since been decided.
 pub spec fn Round.unearned(self) -> Waiting? { @decided else @waiting }
 
+// Whether this is the other round, with or without a decision for its tie.
+pub spec fn Round.stems_from(self, open: Round) -> Bool {
+  @contest == open.contest and @earned() == open.awards and @unearned() == open.waiting
+}
+
 pub spec fn Waiting.is_settled_by(self, winners: [Entrant]) -> Bool {
   @cause == :tie
     and winners.size == @seats

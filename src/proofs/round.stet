@@ -67,7 +67,7 @@ proof fn last_rank_adds(contest: Contest, awards: [Award], rank: Int, entrant: E
   counts_once(leaders, entrant.party)
 }
 
-proof fn counts_once(entrants: [Entrant], party: Party) {
+pub proof fn counts_once(entrants: [Entrant], party: Party) {
   require entrants.all_distinct(entrant => entrant.party)
   claim entrants.count(entrant => entrant.party == party)
     == Int(entrants.any(entrant => entrant.party == party))

@@ -1,0 +1,146 @@
+// Lemmas that compare two allocations of one election, the second with more of its ties decided.
+part of allocation
+
+// Whether the later round is the same one, or is that round with its tie decided.
+spec fn carries_on(round: Round, later: Round) -> Bool {
+  (every party: Party { wins(round.awards, party) <= wins(later.awards, party) })
+    and (every party: Party {
+      if not waits_on(round, party) {
+        wins(round.awards, party) == wins(later.awards, party) and not waits_on(later, party)
+      }
+    })
+    and round.awards.size + (round.waiting?.seats else 0)
+      == later.awards.size + (later.waiting?.seats else 0)
+}
+
+spec fn waits_on(round: Round, party: Party) -> Bool {
+  round.waiting is some(tie) and any leader in tie.leaders { leader.party == party }
+}
+
+proof fn same_choice(round: Round, later: Round, made: Decision, parties: [Name], party: Party) {
+  require parties.all_distinct(name => name)
+  require made.is_made_in(round, parties), made.is_made_in(later, parties)
+  claim wins(round.chosen(), party) == wins(later.chosen(), party)
+
+  chosen_by_name(round, made, parties, party)
+  chosen_by_name(later, made, parties, party)
+}
+
+proof fn district_carries_on(
+  round: Round,
+  later: Round,
+  made: Decision?,
+  now: Decision?,
+  totals: Totals,
+) {
+  require totals.parties.all_distinct(name => name), made is none or made == now
+  require round.earned() == later.earned(), round.unearned() == later.unearned()
+  require is_decided_by(round, made, totals), is_decided_by(later, now, totals)
+  claim carries_on(round, later)
+
+  prove round.awards == round.earned() + round.chosen()
+  prove later.awards == later.earned() + later.chosen()
+
+  if made is some(decision) {
+    prove every party: Party { wins(round.awards, party) == wins(later.awards, party) } by {
+      same_choice(round, later, decision, totals.parties, party)
+    }
+  } else {
+    prove every party: Party {
+      if not waits_on(round, party) { wins(later.chosen(), party) == 0 }
+    }
+  }
+}
+
+proof fn districts_carry_on(rounds: [Round], later: [Round], party: Party) {
+  require rounds.size == later.size, every at, round in rounds { carries_on(round, later[at]) }
+  decreases rounds.size
+  claim rounds.sum(round => wins(round.awards, party))
+    <= later.sum(round => wins(round.awards, party))
+  claim if not any round in rounds { waits_on(round, party) } {
+    rounds.sum(round => wins(round.awards, party)) == later.sum(round => wins(round.awards, party))
+      and not any round in later { waits_on(round, party) }
+  }
+
+  claim rounds.sum(round => round.awards.size) + rounds.sum(round => round.waiting?.seats else 0)
+    == later.sum(round => round.awards.size) + later.sum(round => round.waiting?.seats else 0)
+
+  if rounds.size > 0 {
+    districts_carry_on(rounds[..rounds.size - 1], later[..rounds.size - 1], party)
+  }
+}
+
+proof fn compensation_carries_on(
+  rules: Rules,
+  totals: Totals,
+  before: Allocation,
+  after: Allocation,
+) {
+  require before.follows(rules, totals), after.follows(rules, totals)
+  require before.districts.size == after.districts.size
+  require every at, round in before.districts { carries_on(round, after.districts[at]) }
+  claim before.compensation.contest.may_become(after.compensation.contest)
+
+  (contest, later) = (before.compensation.contest, after.compensation.contest)
+  prove is_compensation_after(before.districts, contest, rules, totals)
+  prove is_compensation_after(after.districts, later, rules, totals)
+  prove contest.seats == later.seats by { districts_carry_on(before.districts, after.districts, 0) }
+  prove every one in contest.entrants {
+    takes_part(one.party, rules.thresholds.compensation, totals)
+  }
+
+  prove every twin in later.entrants {
+    takes_part(twin.party, rules.thresholds.compensation, totals)
+  }
+
+  prove every one in contest.entrants {
+    every twin in later.entrants {
+      if twin.party == one.party {
+        twin.held >= one.held
+          and (contest.undecided.has(one.party)
+            or (twin.held == one.held and not later.undecided.has(one.party)))
+      }
+    }
+  } by {
+    districts_carry_on(before.districts, after.districts, one.party)
+  }
+}
+
+proof fn seats_stand(
+  rules: Rules,
+  totals: Totals,
+  fewer: Decisions,
+  more: Decisions,
+  before: Allocation,
+  after: Allocation,
+  party: Party,
+) {
+  require totals.parties.all_distinct(name => name), more.includes(fewer)
+  require before.follows(rules, totals), before.obeys(fewer, totals)
+  require after.follows(rules, totals), after.obeys(more, totals)
+  require before.districts.size == after.districts.size == totals.districts.size
+  require every at, round in before.districts {
+    round.earned() == after.districts[at].earned()
+      and round.unearned() == after.districts[at].unearned()
+  }
+
+  claim after.keeps_seats(party, before)
+
+  prove every at, round in before.districts { carries_on(round, after.districts[at]) } by {
+    name = totals.districts[at].name
+    district_carries_on(
+      round,
+      after.districts[at],
+      fewer.districts.get(name),
+      more.districts.get(name),
+      totals,
+    )
+  }
+
+  (round, later) = (before.compensation, after.compensation)
+  compensation_carries_on(rules, totals, before, after)
+  earned_seats_stand(round, later, party)
+  prove round.awards == round.earned() + round.chosen()
+  prove later.awards == later.earned() + later.chosen()
+  if fewer.compensation is some(made) { same_choice(round, later, made, totals.parties, party) }
+}
