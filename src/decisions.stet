@@ -118,11 +118,5 @@ pub fn Decision.apply(self, round: Round, parties: [Name]) -> Round {
 fn are_same_names(some_names: [Text], others: [Text]) -> Bool {
   claim result == is_permutation(some_names, others)
 
-  (first, second) = (some_names.sorted(), others.sorted())
-  prove is_permutation(first, some_names) and is_permutation(second, others)
-  prove if is_permutation(first, second) { first == second } by {
-    permutation_sorted(first, second, (a, b) => a < b)
-  }
-
-  first == second
+  some_names.sorted() == others.sorted()
 }

@@ -188,7 +188,6 @@ pub proof fn only_entrants_are_involved(round: Round) {
   }
 
   winners_are_entrants(round.contest, round.earned())
-  prove round.awards == round.earned() + round.chosen()
 }
 
 // A decision gives one seat to each party that leads and didn't lose it, and none to any other.
@@ -222,7 +221,6 @@ pub proof fn nobody_is_passed_over(round: Round, award: Award, entrant: Entrant)
   if round.decided is some(tie) {
     (contest, earned) = (round.contest, round.earned())
     decision_adds(round, entrant)
-    prove round.awards == earned + round.chosen()
     if earned.has(award) {
       still_beats(contest, award, entrant, earned, round.awards)
     } else if not round.has_loser(entrant.party) {

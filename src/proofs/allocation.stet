@@ -38,9 +38,6 @@ proof fn district_carries_on(
   require is_decided_by(round, made, totals), is_decided_by(later, now, totals)
   claim carries_on(round, later)
 
-  prove round.awards == round.earned() + round.chosen()
-  prove later.awards == later.earned() + later.chosen()
-
   if made is some(decision) {
     prove every party: Party { wins(round.awards, party) == wins(later.awards, party) } by {
       same_choice(round, later, decision, totals.parties, party)
@@ -140,7 +137,5 @@ proof fn seats_stand(
   (round, later) = (before.compensation, after.compensation)
   compensation_carries_on(rules, totals, before, after)
   earned_seats_stand(round, later, party)
-  prove round.awards == round.earned() + round.chosen()
-  prove later.awards == later.earned() + later.chosen()
   if fewer.compensation is some(made) { same_choice(round, later, made, totals.parties, party) }
 }

@@ -22,11 +22,6 @@ proof fn figure_never_rises(method: Method, votes: Int, held: Int, later: Int) {
   if held < later {
     figure_never_rises(method, votes, held, later - 1)
     figure_falls(method, votes, later - 1)
-    if method.exact_figure(votes, held) is some(first)
-        and method.exact_figure(votes, later - 1) is some(now)
-        and method.exact_figure(votes, later) is some(next) {
-      exceeds_is_transitive(first, now, next)
-    }
   }
 }
 
@@ -49,10 +44,6 @@ proof fn at_least_is_transitive(high: Ratio?, middle: Ratio?, low: Ratio?) {
   require if middle is some(figure) { figure.bottom > 0 }
   require if low is some(figure) { figure.bottom > 0 }
   claim if is_at_least(high, middle) and is_at_least(middle, low) { is_at_least(high, low) }
-
-  if high is some(first) and middle is some(second) and low is some(third) {
-    exceeds_is_transitive(third, first, second)
-  }
 }
 
 proof fn still_leads(
@@ -69,15 +60,6 @@ proof fn still_leads(
   claim b.is_led_by(twin, in_b) and one.held_after(in_a) == twin.held_after(in_b)
 
   figures_only_fall(a, b, in_a, in_b)
-  top = a.figure_after(one, in_a)
-  prove top == b.figure_after(twin, in_b)
-  prove every rival in b.entrants { is_at_least(top, b.figure_after(rival, in_b)) } by {
-    prove every was in a.entrants {
-      if was.party == rival.party { is_at_least(top, b.figure_after(rival, in_b)) }
-    } by {
-      at_least_is_transitive(top, a.figure_after(was, in_a), b.figure_after(rival, in_b))
-    }
-  }
 }
 
 // A party that has drawn level with a leader was level with it before.
@@ -104,11 +86,7 @@ proof fn led_before(
     rival.party == leader.party and b.figure_after(rival, in_b) == top
   }
 
-  prove is_at_least(b.figure_after(twin, in_b), top)
   at_least_is_transitive(own, b.figure_after(twin, in_b), top)
-  prove every rival in a.entrants { is_at_least(own, a.figure_after(rival, in_a)) } by {
-    at_least_is_transitive(own, top, a.figure_after(rival, in_a))
-  }
 }
 
 proof fn same_leaders(a: Contest, b: Contest, in_a: [Award], in_b: [Award], leaders: [Entrant]) {

@@ -198,8 +198,6 @@ proof fn no_longer(first: Round, second: Round) {
         .map(award => award.winner)
       leaders_are_counted(a, waiting.leaders, first.earned())
       decided_alike(a, b, first.earned(), second.earned()[..from], waiting.leaders, winners)
-    } else {
-      prove a.leader_count(first.earned()) == 0
     }
   }
 }
