@@ -30,6 +30,8 @@ data CountOptions {
   decisions: cli.File?,  // the committee's tie decisions
 }
 
+CountOptions is cli.Cli { decisions as "--decisions FILE" }
+
 data InventOptions {
   count: Positive = 1000,     // how many elections
   seed: Int = 1,              // chooses the elections
