@@ -71,8 +71,29 @@ def check(election):
     assert compared.stdout == f"Every award agrees, for {election['council_seats']} seats.\n"
 
 
+def check_decided(district_count):
+    """Decides a tie in every district, for the parties that the older module favours."""
+    parties = ["A", "B", "C", "D"]
+    names = [f"D{number}" for number in range(district_count)]
+    districts = [{"name": name, "seats": 3, "stations": [dict.fromkeys(parties, 75)]} for name in names]
+    seats = 3 * district_count
+    election = {"council_seats": seats, "parties": parties, "districts": districts}
+    decisions = {"districts": {name: {"tied": parties, "winners": ["C", "A", "B"]} for name in names}}
+    pathlib.Path("election.json").write_text(json.dumps(election))
+    pathlib.Path("decisions.json").write_text(json.dumps(decisions))
+
+    allocated = run("allocate", RULES, "election.json", "--decisions", "decisions.json")
+    assert allocated.returncode == 0, allocated.stderr
+    assert allocated.stdout.endswith(f"({seats} by tie decision), 0 awaiting a tie decision\n")
+
+    compared = run("compare", RULES, "election.json", "--decisions", "decisions.json")
+    assert compared.returncode == 0, compared.stderr
+    assert re.findall(r"in district (\w+), .* decided for A, B, C$", compared.stdout, re.M) == names
+
+
 check(make_election(101, party_count=12, district_count=12, station_count=40, most_votes=900))
 check(make_election(10_000, party_count=30, district_count=100, station_count=100, most_votes=10**14))
+check_decided(district_count=50_000)
 
 invented = run("invent", RULES, "--count", "2000", "--seats", "101", "--votes", str(2**63 - 1))
 assert invented.stdout.startswith("2000  elections\n2000  every award agrees\n"), invented
