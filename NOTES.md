@@ -33,6 +33,8 @@
   seat is an award like any other, so in a district it makes its winner skip a divisor.
 - A decision has to name all of the parties in its round's tie, and one winner for each tied seat. One
   that doesn't fit refuses the whole count, as does one for a round that has no tie of its own.
+- A decided tie's parties and winners are listed by name, in Unicode's order, so "Oak" comes before
+  "ash" and "Ärni".
 - A tie in compensation can be decided while a district tie is open, if none of its parties is in that.
 - If seats remain and no party reaches the threshold, the election is refused. The older module is
   still compared with the rounds as far as they go, and a difference is reported in place of the refusal.
