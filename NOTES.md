@@ -1,21 +1,25 @@
 # Notes
 
 ## Open questions about the spec
-- **Should a refusal list the ties?** An election in which nobody qualifies for the remaining seats is
-  refused with no report, so its ties aren't shown. `compare` refuses it too, if the decisions make
-  every award agree.
+- **What should happen when the order can't fill a tie's seats?** Nothing was drawn among the parties
+  that it leaves out, so by rule 2 it doesn't choose among them. For now the whole tie stays open, even
+  a seat that a listed party is sure of, and one decision settles it. That seat could be awarded at
+  once instead, but the reports and the decisions file have no words for a tie that's partly decided.
 
 ## Rules that must always hold
 1. Whatever is decided, awarded seats plus seats awaiting a tie decision equal the council's size.
-2. Every exact tie is reported, decided or not, and is never settled by the order of the input.
-3. A party below the threshold gets no compensation seat, even by a tie decision.
+2. Unless the count is refused, every exact tie is reported, decided or not. A tie is never settled by
+   the order of the input, even among parties that a drawn order leaves out.
+3. A party below the threshold gets no compensation seat, even by a tie decision, and wherever it
+   stands in a drawn order.
 4. No seat is won or lost by rounding.
 5. The audit never says that the older module agrees when one of its awards differs, and the award
    that it reports is the first that does.
 6. A near tie that the audit builds really is one: its closest totals fall on different sides of a
    decision.
 7. A tie decision only chooses among the parties that are exactly tied for those seats. It never takes
-   back a seat that was awarded without it.
+   back a seat that was awarded without it. The same goes for a drawn order, so a count with no tie is
+   the same under any order.
 
 ## Other rules
 - There are no candidates or personal mandates. An independent is entered as a party.
@@ -36,13 +40,21 @@
 - A decided tie's parties and winners are listed by name, in Unicode's order, so "Oak" comes before
   "ash" and "Ärni".
 - A tie in compensation can be decided while a district tie is open, if none of its parties is in that.
-- If seats remain and no party reaches the threshold, the election is refused. The older module is
-  still compared with the rounds as far as they go, and a difference is reported in place of the refusal.
+- A drawn order decides a tie if it lists at least as many of the tie's parties as there are tied
+  seats. They go to those that come first. Such a tie is a decided tie like any other.
+- A decision goes against the order if one of its losers comes before one of its winners, and then it
+  refuses the whole count. It may choose freely among the parties that the order leaves out.
+- An order that names a party twice, or one that isn't in the election, refuses the whole count, even
+  if there's no tie. Names are spelled exactly as in the election. An empty order is the same as none.
+- If seats remain and no party reaches the threshold, the election is refused with no report, so its
+  ties aren't listed. The older module is still compared with the rounds as far as they go, and a
+  difference is reported in place of the refusal.
 - The older module gives a tied seat to the party that's listed first, so every open tie is a difference.
   `near-ties` builds exact ties, so it exits with 1 for almost any rules. Its table tells ties apart
   from rounding errors.
-- The older module isn't told the decisions. It agrees with one if it gives the winners those seats, in
-  any order, and goes against it only if it gives such a seat to a party that lost the tie.
+- The older module isn't told the decisions or the drawn order. It agrees with a decided tie if it gives
+  the winners those seats, in any order, and goes against it only if it gives such a seat to a party
+  that lost the tie.
 - A comparison lists every decided tie. One that differs also lists every seat that's waiting or can't
   be filled.
 - If the older module fails on one election, `invent` and `near-ties` stop with no report.
