@@ -69,11 +69,10 @@ pub fn Small.totals(self) -> Totals {
 }
 
 // Parties are written as one word of their letters, as in `decision("ABC", "B")`.
+pub fn letters(word: Str) -> List<Text> { word.char_list().map(letter => "{letter}") }
+
 pub fn decision(tied: Str, winners: Str) -> Decision {
-  Decision {
-    tied: tied.char_list().map(letter => "{letter}"),
-    winners: winners.char_list().map(letter => "{letter}"),
-  }
+  Decision { tied: letters(tied), winners: letters(winners) }
 }
 
 // Decides the ties one at a time, in any order, until none is left. Returns the decisions as they

@@ -1,0 +1,45 @@
+import ./allocation { allocate }
+import ./fraction { Fraction }
+import ./samples { estonia, letters, totals_of }
+
+const parties: List<Name> = ["A", "B", "C", "D", "E"]
+
+fn order(names: Str) -> DrawnOrder { DrawnOrder.of(letters(names), parties) }
+
+// A, B, C and D tie for both seats of the first district, and so compensation waits. E has fewer
+// votes, and the second district has no tie.
+fn rounds() -> List<Round> {
+  var rules = estonia()
+  rules.remainder = Fraction { top: 1, bottom: 4 }
+  allocation = allocate(rules, totals_of(3, [(2, [100, 100, 100, 100, 99]), (0, [0, 0, 0, 0, 0])]))
+  allocation.districts + [allocation.compensation]
+}
+
+fn winners(round: Round) -> Text {
+  round.awards.map(award => "{parties[award.winner.party]}").sorted().join("")
+}
+
+test "an order names each party at most once, as the election spells it" {
+  expect order("ABCB") fails BadOrder.repeated_party("B")
+  expect order("AZB") fails BadOrder.unknown_party("Z")
+  expect order("Ab") fails BadOrder.unknown_party("b")
+}
+
+test "a tie's seats go to those of its parties that come first" {
+  (names, expected) = each(("ABCDE", "AB"), ("DBCAE", "BD"), ("ECADB", "AC"))
+  round = order(names).apply(rounds()[0], parties)
+  expect winners(round) == expected and round.seats_decided() == 2 and round.waiting is none
+}
+
+test "a party that's left out comes after the listed ones" {
+  expect winners(order(each("DC", "DCB", "EDC")).apply(rounds()[0], parties)) == "CD"
+}
+
+test "a tie stays open if the order would have to choose among parties that it leaves out" {
+  expect order(each("", "E", "C", "EC")).apply(rounds()[0], parties) == rounds()[0]
+}
+
+test "a round with no tie of its own is left as it is" {
+  round = rounds()[each(1, 2)]
+  expect order("ABCDE").apply(round, parties) == round
+}
