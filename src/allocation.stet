@@ -2,6 +2,7 @@
 part proofs/allocation
 
 import ./decisions { BadDecision, Decision, Decisions, chosen_by_name }
+import ./drawn_order { DrawnOrder }
 import ./election { Name, Party, Seats }
 import ./election_rules { Rules }
 import ./fraction { Share }
@@ -234,6 +235,7 @@ pub fn hold_rounds(
   }
 
   check_districts_exist(decisions, totals)
+  order = DrawnOrder.of(decisions.order, totals.parties)
   contenders = qualified(totals, rules.thresholds.district)
   var districts = List<Round>()
   for done, district in totals.districts {
@@ -244,7 +246,8 @@ pub fn hold_rounds(
     }
 
     round = district_round(rules, district, contenders)
-    districts.push(decide(round, decisions.districts.get(district.name), district.name, totals))
+    decision = decisions.districts.get(district.name)
+    districts.push(decide(round, decision, order, district.name, totals))
   }
 
   remaining = totals.council_seats
@@ -259,7 +262,7 @@ pub fn hold_rounds(
 
   undecided = parties.filter(party => districts.any(round => round.is_tied(party)))
   contest = Contest { seats: remaining, entrants, method: :divisors(rules.divisors), undecided }
-  compensation = decide(Round.fill(contest), decisions.compensation, none, totals)
+  compensation = decide(Round.fill(contest), decisions.compensation, order, none, totals)
   prove every at, round in districts {
     is_contest_of(totals.districts[at], round.contest, rules, totals)
   }
@@ -315,8 +318,14 @@ fn check_districts_exist(decisions: Decisions, totals: Totals) {
   }
 }
 
-// Carries out the round's decision, if it has one. The district is none for compensation.
-fn decide(take round: Round, decision: Decision?, district: Str?, totals: Totals) -> Round {
+// Carries out the round's decision, or else the drawn order. The district is none for compensation.
+fn decide(
+  take round: Round,
+  decision: Decision?,
+  order: DrawnOrder,
+  district: Str?,
+  totals: Totals,
+) -> Round {
   proved require round.decided is none
   claim fails == (decision is some(made) and not made.fits(round, totals.parties))
   claim if succeeds {
@@ -325,7 +334,7 @@ fn decide(take round: Round, decision: Decision?, district: Str?, totals: Totals
       and result.awards.size + result.seats_waiting() == round.awards.size + round.seats_waiting()
   }
 
-  made = decision else return round
+  made = decision else return order.apply(round, totals.parties)
   made.apply(round, totals.parties) catch misfit { fail BadDecision { district, misfit } }
 }
 

@@ -3,7 +3,11 @@ import json { Json }
 import ./election { Name, Party, Seats }
 import ./round { Entrant, Round, counts_once }
 
-pub data Decisions { districts: Map<Text, Decision> = Map(), compensation: Decision? = none }
+pub data Decisions {
+  districts: Map<Text, Decision> = Map(),
+  compensation: Decision? = none,
+  order: List<Text> = [],  // the parties as they were drawn, for every tie in the count
+}
 
 pub Decisions is Json
 

@@ -8,6 +8,7 @@ import ./allocation { NobodyQualifies, allocate }
 import ./allocation_report
 import ./audit { Audit }
 import ./decisions { BadDecision, Decisions }
+import ./drawn_order { BadOrder }
 import ./election { Election }
 import ./election_rules { Rules }
 import ./fraction { Positive }
@@ -172,6 +173,7 @@ fn main() -> u8 {
       io.Error(error) => report_error(2, "{error}")
       BadInput(bad) => report_error(2, bad.message)
       BadDecision(bad) => report_error(2, "{bad}")
+      BadOrder(bad) => report_error(2, "{bad}")
       NobodyQualifies(refusal) => report_error(2, "{refusal}")
       BadAnswer(wrong) => report_error(3, "the older module failed: {wrong}")
       glue.LibraryError(error) => report_error(3, "the older module failed: {error.message}")

@@ -7,6 +7,7 @@ const tie: Str = embed "../examples/tie.json"
 const d_hondt: Str = embed "../examples/d-hondt.json"
 const harbour: Str = embed "../examples/harbour.json"
 const lots: Str = embed "../examples/lots.json"
+const order: Str = embed "../examples/order.json"
 const town_seats: Str = embed "../test/town-seats.txt"
 
 fn with_tool(scene: fn()) {
@@ -311,5 +312,126 @@ test "compare goes on past a decided tie, and finds the rounding error after it"
       "the decision for district Harbour can't be used: "
         + `"tied" must name these parties, once each: Birch, Oak, Pine, Rowan`
     )
+  })
+}
+
+test "a drawn order finishes the count in one run, just as its decisions would" with scenarios {
+  with_tool(() => {
+    command = each("allocate d-hondt harbour", "compare d-hondt harbour")
+    expect run_decided(command, order) == run_decided(command, lots)
+  })
+}
+
+test "a party that the order leaves out loses to those that it lists" with scenarios {
+  with_tool(() => {
+    counted = run_decided("allocate d-hondt harbour", `{"order": ["Pine", "Oak"]}`)
+    expect counted.exit_code == 0 and counted.stdout == """
+      District Harbour: 3 seats, quota 200
+        1-2: Birch (300 / 200 - 0), Pine (300 / 200 - 0)
+        3: DECIDED for Pine, in a tie between Birch (300 / 200 - 1), Pine (300 / 200 - 1)
+
+      District Hill: 2 seats, quota 200
+        1: Oak (240 / 200 - 0)
+        2: Pine (100 / 200 - 0)
+
+      Compensation: 2 seats
+        1: Birch (360 / 2)
+        2: DECIDED for Oak, in a tie between Birch (360 / 3), Oak (240 / 2)
+
+      Party  Votes  District  Compensation  Seats
+      Pine     400         3             0      3
+      Birch    360         1             1      2
+      Oak      240         1             1      2
+
+      7 seats: 7 awarded (2 by tie decision), 0 awaiting a tie decision
+
+      """
+  })
+}
+
+test "a tie between parties that the order leaves out stays open" with scenarios {
+  with_tool(() => {
+    command = each("allocate d-hondt harbour", "compare d-hondt harbour")
+    counted = run_decided(command, each(`{"order": ["Oak"]}`, `{"order": []}`))
+    expect counted.exit_code == 1 and counted == run_command(command)
+  })
+}
+
+test "a party below the threshold gets no seat by coming first in the order" with scenarios {
+  with_tool(() => {
+    write_file(
+      "parish",
+      `{"council_seats": 5, "parties": ["Pine", "Birch", "Oak", "Elm"], "districts": [`
+        + `{"name": "Parish", "seats": 3, "stations": [`
+        + `{"Pine": 320, "Birch": 320, "Oak": 320, "Elm": 40}]}]}`,
+    )
+
+    counted = run_decided("allocate d-hondt parish", `{"order": ["Elm", "Oak", "Pine", "Birch"]}`)
+    expect counted.exit_code == 0 and counted.stdout == """
+      District Parish: 3 seats, quota (1000/3)
+        1-3: Birch (320 / (1000/3) - 0), Oak (320 / (1000/3) - 0), Pine (320 / (1000/3) - 0)
+
+      Compensation: 2 seats
+        1-2: DECIDED for Oak, Pine, in a tie between Birch (320 / 2), Oak (320 / 2), Pine (320 / 2)
+
+      Party  Votes  District  Compensation  Seats
+      Pine     320         1             1      2
+      Birch    320         1             0      1
+      Oak      320         1             1      2
+      Elm       40         0             0      0
+
+      5 seats: 5 awarded (2 by tie decision), 0 awaiting a tie decision
+
+      """
+  })
+}
+
+const no_tie: Str = """
+  \{"council_seats": 3, "parties": ["Pine", "Birch"],
+   "districts": [\{"name": "Harbour", "seats": 3, "stations": [\{"Pine": 300, "Birch": 301}]}]}
+  """
+
+test "an order that isn't needed is accepted, and changes nothing" with scenarios {
+  with_tool(() => {
+    write_file("close", no_tie)
+    counted = run_decided("allocate d-hondt close", `{"order": ["Pine", "Birch"]}`)
+    expect counted.exit_code == 0 and counted.stdout == """
+      District Harbour: 3 seats, quota (601/3)
+        1: Birch (301 / (601/3) - 0)
+        2: Pine (300 / (601/3) - 0)
+        3: Birch (301 / (601/3) - 1)
+
+      Compensation: 0 seats
+
+      Party  Votes  District  Compensation  Seats
+      Pine     300         1             0      1
+      Birch    301         2             0      2
+
+      3 seats: 3 awarded, 0 awaiting a tie decision
+
+      """
+  })
+}
+
+test "an order with a repeated or unknown party is refused, even with no tie" with scenarios {
+  with_tool(() => {
+    write_file("close", no_tie)
+    command = each("allocate d-hondt close", "compare d-hondt close")
+    expect run_decided(command, `{"order": ["Birch", "Rowan", "Pine"]}`)
+      == refusal("the order can't be used: the election has no party Rowan")
+    expect run_decided(command, `{"order": ["Birch", "Pine", "Birch"]}`)
+      == refusal("the order can't be used: Birch is named twice")
+  })
+}
+
+test "compare agrees with an order that goes the older module's way" with scenarios {
+  with_tool(() => {
+    compared = run_decided("compare d-hondt harbour", `{"order": ["Pine", "Birch", "Oak"]}`)
+    expect compared.exit_code == 0 and compared.stdout == """
+      Every award agrees, for 7 seats.
+        also:   in district Harbour, a tie for 1 seat between Birch (300 / 200 - 1), Pine (300 / 200 - 1), decided for Pine
+        also:   in compensation, a tie for 1 seat between Birch (360 / 3), Oak (240 / 2), decided for Birch
+
+      """
   })
 }

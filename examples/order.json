@@ -1,0 +1,1 @@
+{ "order": ["Oak", "Birch", "Pine"] }
