@@ -335,7 +335,9 @@ fn decide(
   }
 
   made = decision else return order.apply(round, totals.parties)
-  made.apply(round, totals.parties) catch misfit { fail BadDecision { district, misfit } }
+  decided = made.apply(round, totals.parties) catch misfit { fail BadDecision { district, misfit } }
+  order.check(decided, totals.parties) catch misfit { fail BadDecision { district, misfit } }
+  decided
 }
 
 // Returns the parties that have votes, and at least the threshold's share of all that were cast.

@@ -25,6 +25,7 @@ pub type Misfit =
   | winner_count(given: Size, seats: Seats)
   | repeated_winner(Text)
   | untied_winner(Text)
+  | against_order(loser: Text, winner: Text)
 
 pub BadDecision is Shown {
   fn text(self) -> Text {
@@ -38,6 +39,7 @@ pub BadDecision is Shown {
         "it has {given.with_noun("winner", "winners")} for {seats.with_noun("seat", "seats")}"
       :repeated_winner(name) => "the winner {name} is named twice"
       :untied_winner(name) => "the winner {name} isn't in the tie"
+      :against_order(loser, winner) => "the order puts {loser} before the winner {winner}"
     }
 
     "the decision for {place} can't be used: {reason}"

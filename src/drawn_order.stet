@@ -1,4 +1,5 @@
 // An order of the parties, which the committee draws once and uses for every tie in the count.
+import ./decisions { Misfit }
 import ./election { Name }
 import ./round { Entrant, Round }
 
@@ -42,4 +43,15 @@ pub fn DrawnOrder.apply(self, take round: Round, parties: [Name]) -> Round {
   if listed.size < tie.seats { return round }
   listed.sort_by_int(leader => @place(parties[leader.party]))
   round.decided_for(listed[..tie.seats])
+}
+
+// Fails with a Misfit if the round's tie was decided against this order.
+pub fn DrawnOrder.check(self, round: Round, parties: [Name]) {
+  tie = round.decided else return
+  winners = round.awards.last_items(tie.seats).map(award => award.winner.party)
+  last = winners.max_by(party => @place(parties[party])) else return
+  ahead = tie.leaders.filter(leader => @place(parties[leader.party]) < @place(parties[last]))
+  losers = ahead.map(leader => leader.party).filter(party => not winners.has(party))
+  first = losers.min_by(party => @place(parties[party])) else return
+  fail Misfit.against_order(parties[first], parties[last])
 }

@@ -1,6 +1,6 @@
 import ./allocation { allocate }
 import ./fraction { Fraction }
-import ./samples { estonia, letters, totals_of }
+import ./samples { decision, estonia, letters, totals_of }
 
 const parties: List<Name> = ["A", "B", "C", "D", "E"]
 
@@ -42,4 +42,23 @@ test "a tie stays open if the order would have to choose among parties that it l
 test "a round with no tie of its own is left as it is" {
   round = rounds()[each(1, 2)]
   expect order("ABCDE").apply(round, parties) == round
+}
+
+fn check(names: Str, chosen: Str) {
+  order(names).check(decision("ABCD", chosen).apply(rounds()[0], parties), parties)
+}
+
+test "a decision may follow the order, and choose among the parties that it leaves out" {
+  (names, chosen) =
+    each(("DBCA", "BD"), ("EDB", "DB"), ("C", "CA"), ("C", "DC"), ("E", "BD"), ("", "BD"))
+  check(names, chosen)
+}
+
+test "a decision can't pass over a party that comes before one of its winners" {
+  expect check("DBCA", "CD") fails Misfit.against_order("B", "C")
+  expect check("DBCA", "AC") fails Misfit.against_order("D", "A")
+  expect check("DB", "AD") fails Misfit.against_order("B", "A")
+
+  // This order can't decide the tie by itself, but C is still due one of the seats.
+  expect check("C", each("AB", "BA")) fails Misfit.against_order("C", "A")
 }

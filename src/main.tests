@@ -435,3 +435,47 @@ test "compare agrees with an order that goes the older module's way" with scenar
       """
   })
 }
+
+const harbour_for_birch: Str =
+  `"districts": {"Harbour": {"tied": ["Pine", "Birch"], "winners": ["Birch"]}}`
+
+test "a decision may stand beside an order that agrees with it" with scenarios {
+  with_tool(() => {
+    decisions = `{"order": ["Birch", "Oak", "Pine"], ` + harbour_for_birch + "}"
+    compared = run_decided("compare d-hondt harbour", decisions)
+    expect compared.exit_code == 1 and compared.stdout == """
+      The first award that differs is seat 3 in district Harbour.
+        older:  Pine (float 0.5)
+        exact:  Birch (300 / 200 - 1)
+        effect: the older module goes against a tie decision
+        also:   in district Harbour, a tie for 1 seat between Birch (300 / 200 - 1), Pine (300 / 200 - 1), decided for Birch
+        also:   in compensation, a tie for 1 seat between Birch (360 / 3), Oak (240 / 2), decided for Birch
+
+      """
+  })
+}
+
+test "a decision that goes against the order is refused, with its round" with scenarios {
+  with_tool(() => {
+    command = each("allocate d-hondt harbour", "compare d-hondt harbour")
+    expect run_decided(command, `{"order": ["Pine", "Birch", "Oak"], ` + harbour_for_birch + "}")
+      == refusal(
+        "the decision for district Harbour can't be used: the order puts Pine before the winner Birch"
+      )
+    expect run_decided(command, lots.replace(`"districts"`, `"order": ["Birch"], "districts"`))
+      == refusal(
+        "the decision for compensation can't be used: the order puts Birch before the winner Oak"
+      )
+  })
+}
+
+test "a decision that doesn't fit is refused, even if the order could do without it"
+    with scenarios {
+  with_tool(() => {
+    decisions = `{"order": ["Birch", "Oak", "Pine"], ` + harbour_for_birch + "}"
+    expect run_decided("allocate d-hondt harbour", decisions.replace("Harbour", "Hill"))
+      == refusal("the decision for district Hill can't be used: that round has no tie")
+    expect run_decided("allocate d-hondt harbour", decisions.replace(`["Birch"]`, "[]"))
+      == refusal("the decision for district Harbour can't be used: it has 0 winners for 1 seat")
+  })
+}
