@@ -2,7 +2,7 @@ import random
 import ./fraction { Fraction }
 import ./model { Outcome }
 import ./round { Waiting }
-import ./samples { OneToFour, Small, decision, draw_lots, estonia, totals_of }
+import ./samples { Few, OneToFour, Small, decision, draw_lots, draw_order, estonia, totals_of }
 
 fn winners(round: Round) -> List<Party> { round.awards.map(award => award.winner.party) }
 
@@ -200,6 +200,79 @@ test "as decisions arrive, awards match the model's, and none is taken back" (
   expect before.seats_awarded() == totals.council_seats
 }
 
+test "as an order grows, awards match the model's, and none is taken back" (
+  small: Small,
+  copies: OneToFour,
+  seed: Int,
+) {
+  (rules, totals) = (small.rules(), small.level_totals(copies))
+  plain = allocate(rules, totals) catch NobodyQualifies(_) { return }
+  var before = plain
+  for listed in 0..=4 {
+    (order, names) = draw_order(listed, seed)
+    allocation = allocate(rules, totals, Decisions { order: names })
+    districts = List.filled_by(2, at => model.district(rules, totals, at).after_order(order))
+    expect allocation.districts.map(round => outcome_of(round)) == districts
+    found = outcome_of(allocation.compensation)
+    holdings = possible_holdings(districts, totals.parties.size)
+    for held in holdings {
+      expected = model.compensation(rules, totals, held)
+      if allocation.compensation.waiting?.cause == :earlier_tie {
+        expect holdings.size > 1 and expected.won.first_items(found.won.size) == found.won
+      } else {
+        expect found == expected.after_order(order)
+      }
+    }
+
+    rounds = allocation.districts + [allocation.compensation]
+    for at, earlier in before.districts + [before.compensation] {
+      expect rounds[at].awards.first_items(earlier.awards.size) == earlier.awards
+    }
+
+    expect allocation.seats_awarded() + allocation.seats_waiting() == totals.council_seats
+    if plain.seats_waiting() == 0 { expect allocation == plain }
+    if listed >= 3 { expect allocation.seats_waiting() == 0 }
+    before = allocation
+  }
+}
+
+fn is_allowed(made: Decision?, order: [Party], totals: Totals) -> Bool {
+  drawn = made else return true
+  parties: List<Party> = [0, 1, 2, 3]
+  tied = parties.filter(party => drawn.tied.has(totals.parties[party]))
+  winners = parties.filter(party => drawn.winners.has(totals.parties[party]))
+  model.allowed_winners(tied, winners.size, order).has(winners)
+}
+
+test "decisions are refused just when the model's order rules one out" (
+  small: Small,
+  copies: OneToFour,
+  listed: Few,
+  seeds: (Int, Int),
+) {
+  (rules, totals) = (small.rules(), small.level_totals(copies))
+  (order, names) = draw_order(listed, seeds.0)
+  for decisions in draw_lots(rules, totals, seeds.1) {
+    both = Decisions { ..decisions, order: names }
+    made = [decisions.districts.get("1"), decisions.districts.get("2"), decisions.compensation]
+    if made.find_where(one => not is_allowed(one, order, totals)) is some(at) {
+      district: Text? = totals.districts.get(at)?.name
+      _ = hold_rounds(rules, totals, both) catch BadDecision(bad) {
+        expect bad.district == district and bad.misfit is :against_order(_, _)
+        continue
+      }
+
+      panic("a decision against the order was accepted")
+    }
+
+    (before, after) = (hold_rounds(rules, totals, decisions), hold_rounds(rules, totals, both))
+    rounds = after.districts + [after.compensation]
+    for at, earlier in before.districts + [before.compensation] {
+      expect rounds[at].awards.first_items(earlier.awards.size) == earlier.awards
+    }
+  }
+}
+
 // Lists what a round gives to each party by name, in an order that doesn't depend on the input's.
 fn by_name(round: Round, totals: Totals) -> (List<(Int, Text)>, List<Text>, Int) {
   outcome = outcome_of(round)
@@ -228,6 +301,16 @@ test "nor does it once ties are decided" (small: Small, copies: OneToFour, seed:
   for decisions in draw_lots(rules, totals, seed) {
     expect_same_when_shuffled(rules, totals, decisions, seed)
   }
+}
+
+test "nor does it under a drawn order, whoever is left out" (
+  small: Small,
+  copies: OneToFour,
+  listed: Few,
+  seeds: (Int, Int),
+) {
+  decisions = Decisions { order: draw_order(listed, seeds.0).1 }
+  expect_same_when_shuffled(small.rules(), small.level_totals(copies), decisions, seeds.1)
 }
 
 fn expect_same_when_shuffled(rules: Rules, totals: Totals, decisions: Decisions, seed: Int) {

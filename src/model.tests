@@ -18,6 +18,32 @@ pub fn Outcome.decided_for(self, winners: [Party]) -> Outcome {
   Outcome { won, tied: [], tied_seats: 0 }
 }
 
+// Lists every choice of a tie's winners in which no loser comes before a winner in the drawn order.
+pub fn allowed_winners(tied: [Party], seats: Int, order: [Party]) -> List<List<Party>> {
+  var allowed = List<List<Party>>()
+  for chosen in 0..(1 << tied.size) {
+    var winners = List<Party>(), losers = List<Party>()
+    for bit, party in tied {
+      if ((chosen >> bit) & 1) == 1 { winners.push(party) } else { losers.push(party) }
+    }
+
+    is_unfair = winners.any(winner => {
+      earlier = order[..order.find(winner) else order.size]
+      losers.any(loser => earlier.has(loser))
+    })
+
+    if winners.size == seats and not is_unfair { allowed.push(winners.sorted()) }
+  }
+
+  allowed
+}
+
+// A drawn order decides a tie if it leaves no choice.
+pub fn Outcome.after_order(self, order: [Party]) -> Outcome {
+  allowed = allowed_winners(@tied, @tied_seats, order)
+  if allowed.size == 1 { @decided_for(allowed[0]) } else { self }
+}
+
 fn contest(bids: [Bid], seats: Int) -> Outcome {
   var outcome = Outcome { won: [], tied: [], tied_seats: 0 }
   for bid in bids {

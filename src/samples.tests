@@ -2,7 +2,7 @@
 import random
 import ./allocation { hold_rounds }
 import ./decisions { Decision, Decisions }
-import ./election { Seats, Votes }
+import ./election { Party, Seats, Votes }
 import ./election_rules { Divisors, QuotaFormula, Rules, Thresholds }
 import ./fraction { Fraction }
 import ./round { Round }
@@ -95,6 +95,14 @@ pub fn draw_lots(rules: Rules, totals: Totals, seed: Int) -> List<Decisions> {
       decisions.compensation = drawn
     }
   }
+}
+
+// Draws some of a small election's four parties. Returns them in order, and then their names.
+pub fn draw_order(listed: Few, seed: Int) -> (List<Party>, List<Text>) {
+  var order: List<Party> = [0, 1, 2, 3], rng = random.new(seed)
+  rng.shuffle(edit order)
+  order.truncate(listed)
+  (order, order.map(party => letters("ABCD")[party]))
 }
 
 // Makes ties commoner still, by giving some parties the same votes as A.
