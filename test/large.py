@@ -90,10 +90,35 @@ def check_decided(district_count):
     assert compared.returncode == 0, compared.stderr
     assert re.findall(r"in district (\w+), .* decided for A, B, C$", compared.stdout, re.M) == names
 
+    # An order with the same winners gives the same reports, alone or beside the decisions.
+    order = {"order": ["C", "A", "B"]}
+    for drawn in order, order | decisions:
+        pathlib.Path("decisions.json").write_text(json.dumps(drawn))
+        for command, expected in ("allocate", allocated), ("compare", compared):
+            counted = run(command, RULES, "election.json", "--decisions", "decisions.json")
+            assert (counted.returncode, counted.stdout) == (0, expected.stdout), counted.stderr
+
+
+def check_long_order(party_count):
+    """Decides a tie among all of the parties, for half as many seats."""
+    parties = [f"P{number}" for number in range(party_count)]
+    seats = party_count // 2
+    district = {"name": "D", "seats": 0, "stations": [dict.fromkeys(parties, 75)]}
+    election = {"council_seats": seats, "parties": parties, "districts": [district]}
+    order = random.Random(1).sample(parties, party_count)
+    pathlib.Path("rules.json").write_text(RULES.read_text().replace("5%", "0%"))
+    pathlib.Path("election.json").write_text(json.dumps(election))
+    pathlib.Path("decisions.json").write_text(json.dumps({"order": order}))
+
+    allocated = run("allocate", "rules.json", "election.json", "--decisions", "decisions.json")
+    assert allocated.returncode == 0, allocated.stderr
+    assert f"DECIDED for {', '.join(sorted(order[:seats]))}, in a tie" in allocated.stdout
+
 
 check(make_election(101, party_count=12, district_count=12, station_count=40, most_votes=900))
 check(make_election(10_000, party_count=30, district_count=100, station_count=100, most_votes=10**14))
 check_decided(district_count=50_000)
+check_long_order(party_count=10_000)
 
 invented = run("invent", RULES, "--count", "2000", "--seats", "101", "--votes", str(2**63 - 1))
 assert invented.stdout.startswith("2000  elections\n2000  every award agrees\n"), invented

@@ -35,6 +35,9 @@ expect_text out '7 seats: 7 awarded (2 by tie decision), 0 awaiting a tie decisi
 expect_exit 1 compare "$examples/d-hondt.json" "$examples/harbour.json" --decisions "$examples/lots.json"
 expect_text out 'effect: the older module goes against a tie decision'
 
+expect_exit 0 allocate "$examples/d-hondt.json" "$examples/harbour.json" --decisions "$examples/order.json"
+expect_text out '7 seats: 7 awarded (2 by tie decision), 0 awaiting a tie decision'
+
 expect_exit 1 near-ties "$examples/estonia.json"
 expect_text out '3545  elections'
 expect_text out 'Election 620: P1 at the quota for its seat 4, in a district of 12'
