@@ -2,13 +2,17 @@
 part proofs/allocation
 
 import ./decisions { BadDecision, Decision, Decisions, chosen_by_name }
-import ./drawn_order { DrawnOrder }
+import ./drawn_order {
+  BadOrder, DrawnOrder, begins_with, is_left_to_order, is_order_of, keeps_order, same_draw,
+}
 import ./election { Name, Party, Seats }
 import ./election_rules { Rules }
 import ./fraction { Share }
 import ./method { Method, exact_quota, quota_for }
 import ./ratio { Ratio }
-import ./round { Award, Contest, Entrant, Round, earned_seats_stand, only_entrants_are_involved }
+import ./round {
+  Award, Contest, Entrant, Round, earned_seats_stand, only_entrants_are_involved, own_tie_stands,
+}
 import ./totals { DistrictTotals, Totals }
 
 pub data Allocation { districts: List<Round>, compensation: Round }
@@ -149,15 +153,17 @@ pub spec fn Allocation.follows(self, rules: Rules, totals: Totals) -> Bool {
         - @districts.sum(round => round.waiting?.seats else 0)
 }
 
-spec fn is_decided_by(round: Round, decision: Decision?, totals: Totals) -> Bool {
-  if decision is some(made) {
-    made.is_made_in(round, totals.parties)
-  } else {
-    round.decided is none
-  }
+spec fn is_decided_by(round: Round, decision: Decision?, order: [Text], totals: Totals) -> Bool {
+  keeps_order(round, order, totals.parties)
+    and if decision is some(made) {
+      made.is_made_in(round, totals.parties)
+    } else {
+      is_left_to_order(round, order, totals.parties)
+    }
 }
 
-// Whether every decision was carried out in its own round, and no other tie was decided.
+// Whether every decision was carried out in its own round, and the order decided all of the other
+// ties that it could, and no tie went against it.
 pub spec fn Allocation.obeys(self, decisions: Decisions, totals: Totals) -> Bool {
   opaque
 
@@ -166,9 +172,14 @@ pub spec fn Allocation.obeys(self, decisions: Decisions, totals: Totals) -> Bool
       any district in totals.districts { district.name == name }
     })
     and (every at, round in @districts {
-      is_decided_by(round, decisions.districts.get(totals.districts[at].name), totals)
+      is_decided_by(
+        round,
+        decisions.districts.get(totals.districts[at].name),
+        decisions.order,
+        totals,
+      )
     })
-    and is_decided_by(@compensation, decisions.compensation, totals)
+    and is_decided_by(@compensation, decisions.compensation, decisions.order, totals)
 }
 
 pub fn allocate(rules: Rules, totals: Totals, decisions: Decisions = Decisions {}) -> Allocation {
@@ -190,10 +201,12 @@ pub fn allocate(rules: Rules, totals: Totals, decisions: Decisions = Decisions {
     }
   }
 
-  // Unless a decision is at fault, an election is refused only if no party could take a
-  // compensation seat.
+  // Unless a decision or the order is at fault, an election is refused only if no party could
+  // take a compensation seat.
   claim if fails {
-    nobody_qualifies(rules, totals) or (fails BadDecision(_) and not decisions.is_empty())
+    nobody_qualifies(rules, totals)
+      or (fails BadDecision(_) and not decisions.names_no_round())
+      or (fails BadOrder(_) and not is_order_of(decisions.order, totals.parties))
   }
 
   allocation = hold_rounds(rules, totals, decisions)
@@ -207,7 +220,8 @@ pub fn hold_rounds(
   totals: Totals,
   decisions: Decisions = Decisions {},
 ) -> Allocation {
-  claim if decisions.is_empty() { succeeds }
+  claim if decisions.names_no_round() and is_order_of(decisions.order, totals.parties) { succeeds }
+  claim if succeeds { is_order_of(decisions.order, totals.parties) }
   claim if succeeds {
     result.follows(rules, totals) and result.obeys(decisions, totals)
   }
@@ -241,7 +255,12 @@ pub fn hold_rounds(
   for done, district in totals.districts {
     invariant districts.size == done and every at, round in districts {
       is_contest_of(totals.districts[at], round.contest, rules, totals)
-        and is_decided_by(round, decisions.districts.get(totals.districts[at].name), totals)
+        and is_decided_by(
+          round,
+          decisions.districts.get(totals.districts[at].name),
+          decisions.order,
+          totals,
+        )
         and round.stems_from(district_round(rules, totals.districts[at], contenders))
     }
 
@@ -327,9 +346,12 @@ fn decide(
   totals: Totals,
 ) -> Round {
   proved require round.decided is none
-  claim fails == (decision is some(made) and not made.fits(round, totals.parties))
+  claim fails
+    == (decision is some(made)
+      and not (made.fits(round, totals.parties)
+        and keeps_order(made.apply(round, totals.parties), order.names, totals.parties)))
   claim if succeeds {
-    is_decided_by(result, decision, totals)
+    is_decided_by(result, decision, order.names, totals)
       and result.stems_from(round)
       and result.awards.size + result.seats_waiting() == round.awards.size + round.seats_waiting()
   }

@@ -1,5 +1,6 @@
 // The committee's tie decisions, as the user enters them in a JSON file.
 import json { Json }
+import ./drawn_order { begins_with }
 import ./election { Name, Party, Seats }
 import ./round { Entrant, Round, counts_once }
 
@@ -46,11 +47,15 @@ pub BadDecision is Shown {
   }
 }
 
-pub spec fn Decisions.is_empty(self) -> Bool { @districts.is_empty() and @compensation is none }
+// Whether no round has a decision of its own, though there may be an order.
+pub spec fn Decisions.names_no_round(self) -> Bool {
+  @districts.is_empty() and @compensation is none
+}
 
-// Whether all of the other decisions are among these.
+// Whether all of the other decisions are among these, and this order begins with theirs.
 pub spec fn Decisions.includes(self, others: Decisions) -> Bool {
   (others.compensation is none or others.compensation == @compensation)
+    and begins_with(@order, others.order)
     and every name, made in others.districts { @districts.get(name) == made }
 }
 

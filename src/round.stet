@@ -310,6 +310,28 @@ pub proof fn earned_seats_stand(round: Round, later: Round, party: Party) {
   winners_are_entrants(round.contest, round.earned())
 }
 
+// Whether the figures leave the same parties tied in both rounds, for as many seats.
+pub spec fn Round.has_tie_of(self, other: Round) -> Bool {
+  @unearned() is some(own)
+    and other.unearned() is some(tie)
+    and own.cause == tie.cause
+    and own.seats == tie.seats
+    and every party: Party { @is_last_leader(party) == other.is_last_leader(party) }
+}
+
+// So does a tie of the round's own.
+pub proof fn own_tie_stands(round: Round, later: Round) {
+  require round.contest.may_become(later.contest), round.unearned()?.cause == :tie
+  claim later.has_tie_of(round)
+
+  if round.unearned() is some(tie) {
+    (from, earned) = (round.earned().size, later.earned())
+    ranks_stand(round.contest, round.earned(), later)
+    same_leaders(round.contest, later.contest, round.earned(), earned[..from], tie.leaders)
+    stops_at_tie(later, from, tie.leaders)
+  }
+}
+
 // Gives out as many of the contest's seats as the figures decide.
 pub fn Round.fill(contest: Contest) -> Round {
   proved require contest.entrants.all_distinct(entrant => entrant.party)

@@ -31,16 +31,26 @@ proof fn district_carries_on(
   later: Round,
   made: Decision?,
   now: Decision?,
+  order: [Text],
+  longer: [Text],
   totals: Totals,
 ) {
-  require totals.parties.all_distinct(name => name), made is none or made == now
+  require totals.parties.all_distinct(name => name),
+    made is none or made == now,
+    begins_with(longer, order)
   require round.earned() == later.earned(), round.unearned() == later.unearned()
-  require is_decided_by(round, made, totals), is_decided_by(later, now, totals)
+  require is_decided_by(round, made, order, totals), is_decided_by(later, now, longer, totals)
   claim carries_on(round, later)
 
   if made is some(decision) {
     prove every party: Party { wins(round.awards, party) == wins(later.awards, party) } by {
       same_choice(round, later, decision, totals.parties, party)
+    }
+  } else if round.decided is not none {
+    prove every party: Party {
+      later.decided is not none and wins(round.awards, party) == wins(later.awards, party)
+    } by {
+      same_draw(round, later, order, longer, totals.parties, party)
     }
   } else {
     prove every party: Party {
@@ -130,6 +140,8 @@ proof fn seats_stand(
       after.districts[at],
       fewer.districts.get(name),
       more.districts.get(name),
+      fewer.order,
+      more.order,
       totals,
     )
   }
@@ -137,5 +149,10 @@ proof fn seats_stand(
   (round, later) = (before.compensation, after.compensation)
   compensation_carries_on(rules, totals, before, after)
   earned_seats_stand(round, later, party)
-  if fewer.compensation is some(made) { same_choice(round, later, made, totals.parties, party) }
+  if fewer.compensation is some(made) {
+    same_choice(round, later, made, totals.parties, party)
+  } else if round.decided is not none {
+    own_tie_stands(round, later)
+    same_draw(round, later, fewer.order, more.order, totals.parties, party)
+  }
 }

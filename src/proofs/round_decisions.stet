@@ -148,6 +148,27 @@ proof fn serves_leaders(round: Round, from: Int, leaders: [Entrant]) {
   }
 }
 
+// It does stop where they outnumber the seats that are left.
+proof fn stops_at_tie(round: Round, from: Int, leaders: [Entrant]) {
+  require 0 <= from <= round.earned().size, 0 < round.contest.seats - from < leaders.size
+  require round.contest.has_earned(round.earned()[..from])
+  require round.contest.has_leaders(leaders, round.earned()[..from])
+  require every leader in leaders { not round.contest.undecided.has(leader.party) }
+  claim round.unearned() is some(tie)
+    and tie.cause == :tie
+    and tie.seats == round.contest.seats - from
+  claim every party: Party {
+    round.is_last_leader(party) == leaders.any(leader => leader.party == party)
+  }
+
+  leaders_are_counted(round.contest, leaders, round.earned()[..from])
+  if from < round.earned().size {
+    next_rank(round.contest, round.earned(), from)
+  } else if round.unearned() is some(last) {
+    leaders_agree(round.contest, round.earned(), leaders, last.leaders)
+  }
+}
+
 proof fn rank_gives_alike(
   contest: Contest,
   in_a: [Award],
