@@ -3,7 +3,8 @@ part proofs/allocation
 
 import ./decisions { BadDecision, Decision, Decisions, chosen_by_name }
 import ./drawn_order {
-  BadOrder, DrawnOrder, begins_with, is_left_to_order, is_order_of, keeps_order, same_draw,
+  BadOrder, DrawnOrder, begins_with, is_listed, is_left_to_order, is_order_of, keeps_order,
+  same_draw,
 }
 import ./election { Name, Party, Seats }
 import ./election_rules { Rules }
@@ -239,6 +240,16 @@ pub fn hold_rounds(
     }
   }
 
+  // They reach compensation's figures only through the districts' seats.
+  claim if succeeds {
+    result.compensation.stems_from(Round.fill(result.compensation.contest))
+      and result.compensation.contest.entrants.map(entrant => entrant.party)
+        == qualified(totals, rules.thresholds.compensation)
+      and (if every round in result.districts { round.waiting is none } {
+        result.compensation.contest.undecided.is_empty()
+      })
+  }
+
   claim if succeeds and result.seats_unfilled() > 0 { nobody_qualifies(rules, totals) }
   claim if succeeds {
     every party: Party {
@@ -322,6 +333,44 @@ pub proof fn no_seat_is_taken_back(
 
   (before, after) = (hold_rounds(rules, totals, fewer), hold_rounds(rules, totals, more))
   seats_stand(rules, totals, fewer, more, before, after, party)
+}
+
+// A count with no tie is the same under any order.
+pub proof fn only_ties_are_drawn(rules: Rules, totals: Totals, decisions: Decisions) {
+  require hold_rounds(rules, totals) succeeds, hold_rounds(rules, totals, decisions) succeeds
+  require waiting_in(hold_rounds(rules, totals)) == 0
+  claim hold_rounds(rules, totals, decisions) == hold_rounds(rules, totals)
+
+  (plain, drawn) = (hold_rounds(rules, totals), hold_rounds(rules, totals, decisions))
+  nothing_is_tied(plain, Decisions {}, totals)
+  prove every at, round in plain.districts { round == drawn.districts[at] }
+  prove plain.districts == drawn.districts
+  same_compensation(rules, totals, plain, drawn)
+}
+
+// An order that lists every party finishes the count.
+pub proof fn full_order_leaves_no_tie(
+  rules: Rules,
+  totals: Totals,
+  decisions: Decisions,
+  allocation: Allocation,
+) {
+  require allocation.follows(rules, totals), allocation.obeys(decisions, totals)
+  require every name in totals.parties { decisions.order.has(name) }
+  claim waiting_in(allocation) == 0
+
+  prove every at, round in allocation.districts { round.waiting is none } by {
+    prove is_contest_of(totals.districts[at], round.contest, rules, totals)
+    made = decisions.districts.get(totals.districts[at].name)
+    nothing_waits(round, made, decisions.order, rules.thresholds.district, totals)
+  }
+
+  prove is_compensation_after(allocation.districts, allocation.compensation.contest, rules, totals)
+
+  nothing_waits(
+    allocation.compensation, decisions.compensation, decisions.order, rules.thresholds.compensation,
+    totals,
+  )
 }
 
 fn check_districts_exist(decisions: Decisions, totals: Totals) {

@@ -1,4 +1,5 @@
-// Lemmas that compare two allocations of one election, the second with more of its ties decided.
+// Lemmas about an allocation's ties. Most compare two allocations of one election, the second with
+// more of its ties decided.
 part of allocation
 
 // Whether the later round is the same one, or is that round with its tie decided.
@@ -154,5 +155,62 @@ proof fn seats_stand(
   } else if round.decided is not none {
     own_tie_stands(round, later)
     same_draw(round, later, fewer.order, more.order, totals.parties, party)
+  }
+}
+
+proof fn nothing_is_tied(allocation: Allocation, decisions: Decisions, totals: Totals) {
+  require decisions.names_no_round(), decisions.order.is_empty()
+  require allocation.obeys(decisions, totals), waiting_in(allocation) == 0
+  claim every round in allocation.districts { round.waiting is none and round.decided is none }
+  claim allocation.compensation.waiting is none and allocation.compensation.decided is none
+
+  prove every round in allocation.districts {
+    is_left_to_order(round, decisions.order, totals.parties)
+  }
+
+  prove every round in allocation.districts { round.decided is none } by {
+    nothing_is_drawn(round, decisions.order, totals)
+  }
+
+  nothing_is_drawn(allocation.compensation, decisions.order, totals)
+}
+
+proof fn nothing_is_drawn(round: Round, order: [Text], totals: Totals) {
+  require order.is_empty(), is_left_to_order(round, order, totals.parties)
+  claim round.decided is none
+}
+
+proof fn same_compensation(rules: Rules, totals: Totals, one: Allocation, other: Allocation) {
+  require one.follows(rules, totals), other.follows(rules, totals), one.districts == other.districts
+  require one.compensation.contest.entrants.map(entrant => entrant.party)
+    == other.compensation.contest.entrants.map(entrant => entrant.party)
+  require one.compensation.contest.undecided == other.compensation.contest.undecided
+  claim one.compensation.contest == other.compensation.contest
+
+  (contest, twin) = (one.compensation.contest, other.compensation.contest)
+  prove is_compensation_after(one.districts, contest, rules, totals)
+  prove is_compensation_after(one.districts, twin, rules, totals)
+  prove every at, entrant in contest.entrants { entrant == twin.entrants[at] }
+}
+
+proof fn nothing_waits(
+  round: Round,
+  made: Decision?,
+  order: [Text],
+  threshold: Share,
+  totals: Totals,
+) {
+  require is_decided_by(round, made, order, totals), admits(round.contest, threshold, totals)
+  require every name in totals.parties { order.has(name) }
+  require every entrant in round.contest.entrants { not round.contest.undecided.has(entrant.party) }
+  claim round.waiting is none
+
+  only_entrants_are_involved(round)
+  if round.waiting is some(tie) {
+    prove every leader in tie.leaders {
+      round.involves(leader.party) and takes_part(leader.party, threshold, totals)
+    }
+
+    prove every leader in tie.leaders { is_listed(leader.party, order, totals.parties) }
   }
 }
