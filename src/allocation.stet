@@ -343,9 +343,7 @@ pub proof fn only_ties_are_drawn(rules: Rules, totals: Totals, decisions: Decisi
 
   (plain, drawn) = (hold_rounds(rules, totals), hold_rounds(rules, totals, decisions))
   nothing_is_tied(plain, Decisions {}, totals)
-  prove every at, round in plain.districts { round == drawn.districts[at] }
   prove plain.districts == drawn.districts
-  same_compensation(rules, totals, plain, drawn)
 }
 
 // An order that lists every party finishes the count.
@@ -360,12 +358,9 @@ pub proof fn full_order_leaves_no_tie(
   claim waiting_in(allocation) == 0
 
   prove every at, round in allocation.districts { round.waiting is none } by {
-    prove is_contest_of(totals.districts[at], round.contest, rules, totals)
     made = decisions.districts.get(totals.districts[at].name)
     nothing_waits(round, made, decisions.order, rules.thresholds.district, totals)
   }
-
-  prove is_compensation_after(allocation.districts, allocation.compensation.contest, rules, totals)
 
   nothing_waits(
     allocation.compensation, decisions.compensation, decisions.order, rules.thresholds.compensation,

@@ -167,30 +167,6 @@ proof fn nothing_is_tied(allocation: Allocation, decisions: Decisions, totals: T
   prove every round in allocation.districts {
     is_left_to_order(round, decisions.order, totals.parties)
   }
-
-  prove every round in allocation.districts { round.decided is none } by {
-    nothing_is_drawn(round, decisions.order, totals)
-  }
-
-  nothing_is_drawn(allocation.compensation, decisions.order, totals)
-}
-
-proof fn nothing_is_drawn(round: Round, order: [Text], totals: Totals) {
-  require order.is_empty(), is_left_to_order(round, order, totals.parties)
-  claim round.decided is none
-}
-
-proof fn same_compensation(rules: Rules, totals: Totals, one: Allocation, other: Allocation) {
-  require one.follows(rules, totals), other.follows(rules, totals), one.districts == other.districts
-  require one.compensation.contest.entrants.map(entrant => entrant.party)
-    == other.compensation.contest.entrants.map(entrant => entrant.party)
-  require one.compensation.contest.undecided == other.compensation.contest.undecided
-  claim one.compensation.contest == other.compensation.contest
-
-  (contest, twin) = (one.compensation.contest, other.compensation.contest)
-  prove is_compensation_after(one.districts, contest, rules, totals)
-  prove is_compensation_after(one.districts, twin, rules, totals)
-  prove every at, entrant in contest.entrants { entrant == twin.entrants[at] }
 }
 
 proof fn nothing_waits(

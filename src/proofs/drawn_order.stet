@@ -75,7 +75,6 @@ pub proof fn same_draw(
     }
   } by {
     stays_ahead(one.party, other.party, names, longer, parties)
-    prove round.is_last_leader(one.party) and later.is_last_leader(other.party)
     prove has_party(second, one.party) or later.has_loser(one.party)
     prove has_party(first, other.party) or round.has_loser(other.party)
   }

@@ -162,11 +162,7 @@ proof fn stops_at_tie(round: Round, from: Int, leaders: [Entrant]) {
   }
 
   leaders_are_counted(round.contest, leaders, round.earned()[..from])
-  if from < round.earned().size {
-    next_rank(round.contest, round.earned(), from)
-  } else if round.unearned() is some(last) {
-    leaders_agree(round.contest, round.earned(), leaders, last.leaders)
-  }
+  if from < round.earned().size { next_rank(round.contest, round.earned(), from) }
 }
 
 proof fn rank_gives_alike(
