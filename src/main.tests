@@ -479,3 +479,48 @@ test "a decision that doesn't fit is refused, even if the order could do without
       == refusal("the decision for district Harbour can't be used: it has 0 winners for 1 seat")
   })
 }
+
+test "a second file of decisions is refused, and doesn't replace the first" with scenarios {
+  with_tool(() => {
+    write_file(
+      "pine",
+      `{"districts": {"Harbour": {"tied": ["Pine", "Birch"], "winners": ["Pine"]}}}`,
+    )
+    write_file("order", order)
+    command = each("allocate", "compare")
+    expect_repeat_refused(
+      "{command} d-hondt harbour --decisions pine --decisions order",
+      "decisions",
+    )
+  })
+}
+
+test "any option that's given twice is refused, even with the same value" with scenarios {
+  with_tool(() => {
+    write_file("lots", lots)
+    for (command, option, value) in [
+      ("allocate d-hondt harbour", "decisions", "lots"),
+      ("compare d-hondt harbour", "decisions", "lots"),
+      ("invent rules", "count", "5"),
+      ("invent rules", "seed", "1"),
+      ("invent rules", "seats", "3"),
+      ("invent rules", "votes", "90"),
+      ("invent rules", "show", "1"),
+      ("near-ties rules", "seats", "3"),
+      ("near-ties rules", "votes", "90"),
+      ("near-ties rules", "show", "1"),
+    ] {
+      expect_repeat_refused("{command} --{option} {value} --{option} {value}", option)
+      expect_repeat_refused("{command} --{option}={value} --{option} {value}", option)
+    }
+
+    expect_repeat_refused("invent rules --seed 2 --count 5 --seed 2", "seed")
+    expect_repeat_refused("invent --seed 2 rules --seed 3", "seed")
+  })
+}
+
+fn expect_repeat_refused(command: Str, option: Str) {
+  refused = run_command(command)
+  expect refused.exit_code == 2 and refused.stdout == ""
+  expect refused.stderr.contains("--{option} was given twice")
+}
