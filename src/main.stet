@@ -167,7 +167,7 @@ fn main() -> u8 {
     if report.needs_attention { result != 0 }
   }
 
-  command = cli.read<Command>("seat-audit") catch e { return cli.report(e) }
+  command = cli.read<Command>("seat-audit", reject_repeats: true) catch e { return cli.report(e) }
   report = run(command) catch e {
     return match e {
       io.Error(error) => report_error(2, "{error}")
