@@ -4,6 +4,7 @@ import server/scenarios { CommandResult, run_command, write_file }
 const estonia: Str = embed "../examples/estonia.json"
 const town: Str = embed "../examples/town.json"
 const tie: Str = embed "../examples/tie.json"
+const lost_seat: Str = embed "../examples/lost-seat.json"
 const d_hondt: Str = embed "../examples/d-hondt.json"
 const harbour: Str = embed "../examples/harbour.json"
 const lots: Str = embed "../examples/lots.json"
@@ -523,4 +524,60 @@ fn expect_repeat_refused(command: Str, option: Str) {
   refused = run_command(command)
   expect refused.exit_code == 2 and refused.stdout == ""
   expect refused.stderr.contains("--{option} was given twice")
+}
+
+test "a district's quota that's written as a share is refused, with its place" with scenarios {
+  with_tool(() => {
+    command = each("allocate", "compare")
+    for share in [`"14%"`, "0.14", `"1/7"`, `"100%"`, `"28900%"`, "0"] {
+      write_file("bad", lost_seat.replace(`"stations"`, `"quota": ` + share + `, "stations"`))
+      expect run_command("{command} rules bad") == refusal(
+        `bad: "districts[0].quota": must be a number of votes, not a share or a percentage: `
+          + `1 or more, such as 128.8 or "2024/7", of at most 18 digits`
+      )
+    }
+  })
+}
+
+test "a district's own quota may be 1 or a fraction, and the rules' may be below 1" with scenarios {
+  with_tool(() => {
+    write_file(
+      "islands",
+      `{"council_seats": 12, "parties": ["Pine", "Birch", "Oak"], "districts": [`
+        + `{"name": "Parish", "seats": 7, "quota": "2024/7", `
+        + `"stations": [{"Pine": 506, "Birch": 1000, "Oak": 518}]}, `
+        + `{"name": "Islet", "seats": 2, "quota": 1, "stations": [{"Pine": 1, "Oak": 1}]}, `
+        + `{"name": "Reef", "seats": 3, "stations": [{"Birch": 2}]}]}`,
+    )
+
+    counted = run_command("allocate rules islands")
+    expect counted.exit_code == 0 and counted.stdout == """
+      District Parish: 7 seats, quota (2024/7)
+        1: Birch (1000 / (2024/7) - 0)
+        2: Birch (1000 / (2024/7) - 1)
+        3: Oak (518 / (2024/7) - 0)
+        4: Pine (506 / (2024/7) - 0)
+        5: Birch (1000 / (2024/7) - 2)
+        6: Oak (518 / (2024/7) - 1)
+        7: Pine (506 / (2024/7) - 1)
+
+      District Islet: 2 seats, quota 1
+        1-2: Oak (1 / 1 - 0), Pine (1 / 1 - 0)
+
+      District Reef: 3 seats, quota (2/3)
+        1: Birch (2 / (2/3) - 0)
+        2: Birch (2 / (2/3) - 1)
+        3: Birch (2 / (2/3) - 2)
+
+      Compensation: 0 seats
+
+      Party  Votes  District  Compensation  Seats
+      Pine     507         3             0      3
+      Birch   1002         6             0      6
+      Oak      519         3             0      3
+
+      12 seats: 12 awarded, 0 awaiting a tie decision
+
+      """
+  })
 }
