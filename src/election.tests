@@ -1,3 +1,6 @@
+import ./fraction { Fraction }
+import ./totals { Totals }
+
 const town: Str = embed "../examples/town.json"
 
 test "an election is read" {
@@ -35,4 +38,36 @@ test "a name that could hide or forge a line of a report is refused" {
     path: "districts[0].name",
     ..,
   }
+}
+
+// Returns the quota that the count is given for Harbour, or none if the file is refused for it.
+fn quota_read_from(written: Str) -> Text? {
+  source = town.replace(`"Harbour"`, `"Harbour", "quota": ` + written)
+  election = Election.parse(source) catch json.Error { path: "districts[0].quota", .. } {
+    return none
+  }
+
+  quota = Totals.from_older_module(election).districts[0].quota else panic("it has a quota")
+  "{quota}"
+}
+
+fn expect_only_votes_accepted(hundredths: Whole) {
+  decimal = "{hundredths / 100}.{(hundredths % 100).zero_pad(2)}"
+  votes: Text? = if hundredths >= 100 { "{Fraction.reduced(hundredths, 100)}" } else { none }
+  expect quota_read_from(decimal) == votes
+  expect quota_read_from(json.quote(decimal)) == votes
+  expect quota_read_from(json.quote("{hundredths}/100")) == votes
+  expect quota_read_from(json.quote("{hundredths}%")) is none
+  expect quota_read_from(json.quote("{decimal}%")) is none
+}
+
+test "in any notation, a district's quota is accepted just if it's one vote or more" (
+  hundredths: Whole,
+) {
+  expect_only_votes_accepted(hundredths)
+}
+
+test "the same holds on each side of one vote" {
+  expect_only_votes_accepted(each(1, 99, 100, 101, 12_880))
+  expect quota_read_from("0.99999999999999999") is none
 }
