@@ -94,7 +94,7 @@ pub spec fn is_method_of(district: DistrictTotals, method: Method, rules: Rules)
   if district.seats == 0 or cast == 0 { return method is :no_quota }
   :quotas(quota, remainder) = method else return false
   due = if district.quota is some(own) {
-    Ratio.of(own)
+    Ratio.of(own.votes)
   } else {
     exact_quota(rules.quota, cast, district.seats)
   }
@@ -446,7 +446,7 @@ fn district_method(rules: Rules, district: DistrictTotals) -> Method {
 
   cast = district.votes.sum()
   if district.seats == 0 or cast == 0 { return :no_quota }
-  :quotas(district.quota else quota_for(rules.quota, cast, district.seats), rules.remainder)
+  :quotas(district.quota?.votes else quota_for(rules.quota, cast, district.seats), rules.remainder)
 }
 
 fn seats_won(rounds: [Round], party: Party) -> Seats { rounds.sum(round => round.seats_won(party)) }

@@ -29,7 +29,7 @@ test "each round has its own threshold" {
 
 test "a district's own quota takes the place of the formula" {
   var totals = totals_of(4, [(4, [600, 400])])
-  totals.districts[0].quota = Fraction.whole(500)
+  totals.districts[0].quota = election.OwnQuota { votes: Fraction.whole(500) }
   expect winners(allocate(estonia(), totals).districts[0]) == [0, 1]
 }
 

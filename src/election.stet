@@ -1,7 +1,7 @@
 // An election as it comes in: the council, its parties, and each polling station's result.
 import json { Json }
 import unicode
-import ./fraction { PositiveFraction, Whole }
+import ./fraction { Fraction, Whole }
 
 pub type Name = Text where is_printable(it), "can't be blank, or have control characters"
 pub type Votes = Whole
@@ -17,8 +17,28 @@ pub Election is Json
 pub data District {
   name: Name,
   seats: Seats,
-  quota: PositiveFraction? = none,  // takes the place of the rules' formula
+  quota: OwnQuota? = none,  // takes the place of the rules' formula
   stations: List<Map<Text, Votes>>,
+}
+
+// A district's own quota is a number of votes. It has a reader of its own because a Fraction
+// doesn't remember that it was written as a percentage.
+pub data OwnQuota { votes: Fraction } where votes.top >= votes.bottom
+
+pub OwnQuota is Shown {
+  fn text(self) -> Text { "{@votes}" }
+}
+
+pub OwnQuota is FromText {
+  is_number = true
+
+  misfit = "must be a number of votes, not a share or a percentage: "
+    + "1 or more, such as 128.8 or \"2024/7\", of at most 18 digits"
+
+  fn read(text: Str) -> OwnQuota? {
+    votes = try Fraction.read(text)
+    if text.ends_with("%") or votes.top < votes.bottom { none } else { OwnQuota { votes } }
+  }
 }
 
 pub type Mistake =

@@ -16,7 +16,7 @@ def allocate(rules, totals):
     districts = [
         {
             "seats": district.seats,
-            "quota": None if district.quota is None else as_float(district.quota),
+            "quota": None if district.quota is None else as_float(district.quota.votes),
             "votes": dict(zip(totals.parties, district.votes)),
         }
         for district in totals.districts

@@ -12,7 +12,7 @@ test "the Python module allocates both rounds" {
 
 test "it's given a district's own quota" {
   var totals = totals_of(4, [(4, [600, 400])])
-  totals.districts[0].quota = Fraction.whole(500)
+  totals.districts[0].quota = election.OwnQuota { votes: Fraction.whole(500) }
   expect parties_in(OlderAllocation.of(estonia(), totals).districts[0]) == [0, 1]
 }
 

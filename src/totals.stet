@@ -1,6 +1,5 @@
 // Each district's vote totals. The older module adds them up, and both allocations start from them.
-import ./election { District, Election, Name, Party, Seats, Votes }
-import ./fraction { PositiveFraction }
+import ./election { District, Election, Name, OwnQuota, Party, Seats, Votes }
 import ./older { BadAnswer, Older }
 
 pub data Totals { council_seats: Seats, parties: List<Name>, districts: List<DistrictTotals> }
@@ -10,7 +9,7 @@ pub data Totals { council_seats: Seats, parties: List<Name>, districts: List<Dis
 pub data DistrictTotals {
   name: Name,
   seats: Seats,
-  quota: PositiveFraction? = none,
+  quota: OwnQuota? = none,
   votes: List<Votes>,  // for each party
 }
 
