@@ -128,6 +128,13 @@ test "a near tie that differs can be shown, and compared again" with scenarios {
   })
 }
 
+test "near ties find a lost seat in a small council" with scenarios {
+  with_tool(() => {
+    survey = run_command("near-ties rules --seats {each(7, 9, 11)}")
+    expect survey.stdout.contains("effect: the parties end up with different seats")
+  })
+}
+
 fn run_decided(command: Str, decisions: Str) -> CommandResult {
   write_file("lots", decisions)
   run_command("{command} --decisions lots")
