@@ -235,3 +235,60 @@ test "the same holds of the example rules, at each compensation threshold" {
   rules.quota = each(QuotaFormula.all)
   expect_real_near_ties(rules, Scale { seats: 6, votes: each(7, 60, 299) })
 }
+
+// Searches every total up to `size` for those at which whole votes come closest to a quota.
+fn searched_totals(rules: Rules, seats: Int, held: Int, size: Int) -> List<Int> {
+  remainder = rules.remainder
+  if rules.quota == :droop {
+    // This is the last total before the quota grows, for a quota whose remainder is whole votes.
+    for total in reverse 1..size {
+      if (total + 1) % ((seats + 1) * remainder.bottom) == 0 { return [total] }
+    }
+
+    return [size]
+  }
+
+  // P1 needs top / bottom of the votes. The nearest share on each side is (votes, total).
+  top = held * remainder.bottom + remainder.top
+  bottom = remainder.bottom * (if rules.quota == :hare { seats } else { seats + 1 })
+  var below = (0, 1), above = (1, 1)
+  for total in 1..=size {
+    (fewer, more) = (total * top / bottom, (total * top).ceil_div(bottom))
+    if fewer * below.1 >= below.0 * total { below = (fewer, total) }
+    if more * above.1 <= above.0 * total { above = (more, total) }
+  }
+
+  [below.1, above.1]
+}
+
+fn expect_quota_totals(rules: Rules, seats: Int, held: Int, votes: Positive) {
+  var expected = Set<Int>()
+  for percent in (if seats <= 15 { 2 } else { 100 })..=100 by 2 {
+    size = votes * percent / 100
+    if size > 0 { expected.extend(searched_totals(rules, seats, held, size)) }
+  }
+
+  tried = Boundary.quota(seats, held).close_totals(rules, votes)
+  expect tried.map(total => Int(total)).sorted() == expected.keys().sorted()
+}
+
+type SomeSeats = Seats where 1 <= it <= 20
+type SomeVotes = Int where 1 <= it <= 3000
+
+test "a quota is tried once at each closest total, for fifty sizes if its district is small" (
+  small: Small,
+  remainder: Hundredths,
+  seats: SomeSeats,
+  held: Seats,
+  votes: SomeVotes,
+) {
+  var rules = small.rules()
+  rules.remainder = Fraction.reduced(remainder, 100)
+  expect_quota_totals(rules, seats, held % seats, votes)
+}
+
+test "a district of 15 seats is small, and one of 16 isn't" {
+  var rules = estonia()
+  rules.quota = each(QuotaFormula.all)
+  expect_quota_totals(rules, each(15, 16), 3, each(1, 49, 9999))
+}
