@@ -20,9 +20,11 @@ pub type Boundary =
   | last_district_seat(seats: Seats)  // There's one party more than seats, and all are level.
   | divisors(first_held: Seats, second_held: Seats)  // P1 and P2 are level for the last seat.
 
-// Whether a float errs depends on the total. Other boundaries come in many sizes, but a threshold
-// has only one, so it's tried with this many totals.
+// Whether a float errs depends on the total. So a threshold is tried with many totals, and a small
+// district, which has few quotas, with many sizes of electorate for each.
 const totals_per_threshold = 20
+const sizes_per_quota = 50
+const small_district_seats = 15
 
 // A boundary is left out if it takes more small parties than this to keep P2 out of the way.
 const most_sharers = 1000
@@ -129,8 +131,22 @@ fn compare_share(split: Split, threshold: Share) -> Int {
 }
 
 // Returns the totals at which a split comes as close as any to the boundary.
-// They're as large as they can be while the whole election has at most `limit` votes.
-pub fn Boundary.close_totals(self, rules: Rules, limit: Positive) -> List<Positive> {
+// They're the largest for each size of electorate that it's tried at, from `most_votes` down.
+pub fn Boundary.close_totals(self, rules: Rules, most_votes: Positive) -> List<Positive> {
+  is_small_quota = self is :quota(seats, _) and seats <= small_district_seats
+  sizes = if is_small_quota { sizes_per_quota } else { 1 }
+  var totals = List<Positive>()
+  for step in reverse 1..=sizes {
+    size = Int(i128(most_votes) * step / sizes)
+    if size == 0 { continue }
+    for total in @largest_close_totals(rules, size) { totals.push_unique(total) }
+  }
+
+  totals
+}
+
+// Returns the largest close totals with which the whole election has at most `limit` votes.
+fn Boundary.largest_close_totals(self, rules: Rules, limit: Positive) -> List<Positive> {
   match self {
     :district_threshold(_) | :compensation_threshold(_) => {
       @closest_multiples(rules, limit, totals_per_threshold)

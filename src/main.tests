@@ -94,14 +94,17 @@ test "a failure of the older module exits with 3" with scenarios {
   })
 }
 
-// Checks that the first election which a survey reports differs in the same way on its own.
+// Checks that each election which a survey reports differs in the same way on its own.
 fn expect_repeatable(command: Str) {
   survey = run_command(command)
   expect survey.exit_code == 1
-  example = survey.stdout.split_text("\nElection ").get(1) else panic("there should be an example")
-  write_file("shown", run_command("{command} --show {example.cut(':').0}").stdout)
-  expect run_command("compare rules shown")
-    == CommandResult { exit_code: 1, stdout: example.cut('\n').1 else "" }
+  examples = survey.stdout.split_text("\nElection ").list()[1..]
+  expect not examples.is_empty()
+  for example in examples {
+    write_file("shown", run_command("{command} --show {example.cut(':').0}").stdout)
+    expect run_command("compare rules shown")
+      == CommandResult { exit_code: 1, stdout: example.cut('\n').1 else "" }
+  }
 }
 
 test "an invented election that differs can be shown, and compared again" with scenarios {
@@ -124,7 +127,7 @@ test "a near tie that differs can be shown, and compared again" with scenarios {
   with_tool(() => {
     expect_repeatable("near-ties rules --seats 7")
     expect run_command("near-ties rules --seats 1 --show 1000")
-      == refusal("--show is past the last of the 129 elections")
+      == refusal("--show is past the last of the 276 elections")
   })
 }
 

@@ -36,14 +36,15 @@ test "in a small council, near ties find that floats drop a party with exactly 7
 test "a quota and its remainder are met exactly, with each formula" {
   var rules = estonia()
   scale = Scale { seats: 7, votes: 2030 }
-  expect votes_at(:quota(7, 1), rules, scale) == [[506, 1486, 36], [507, 1485, 36], [508, 1484, 36]]
+  expect votes_at(:quota(7, 1), rules, scale)[..3]
+    == [[506, 1486, 36], [507, 1485, 36], [508, 1484, 36]]
 
   rules.quota = :hagenbach_bischoff  // 2016 / 8 * 1.75 is 441.
-  expect votes_at(:quota(7, 1), rules, scale)
+  expect votes_at(:quota(7, 1), rules, scale)[..3]
     == [[440, 1419, 157], [441, 1418, 157], [442, 1417, 157]]
 
   rules.quota = :droop  // 2015 votes make a quota of 252, too.
-  expect votes_at(:quota(7, 1), rules, scale)
+  expect votes_at(:quota(7, 1), rules, scale)[..3]
     == [[440, 1419, 156], [441, 1418, 156], [442, 1417, 156]]
 }
 
@@ -55,7 +56,10 @@ test "a quota is tried with a remainder of 2%" {
 
   // 9999 votes make a quota of 2000.
   votes = votes_at(:quota(4, 1), rules, Scale { seats: 4, votes: 10_000 })
-  expect votes.map(each => each[0]) == [2039, 2040, 2041]
+  expect votes[..3].map(each => each[0]) == [2039, 2040, 2041]
+
+  // The 40 quotas that are multiples of 50 are met exactly. The smallest size has room for none.
+  expect votes.size == 40 * 3 + 2
 }
 
 test "a district's last seat is tied among more parties than it has seats" {
@@ -91,7 +95,10 @@ test "a quota is left out if the election just short of it is refused" {
   rules.quota = :droop
   rules.remainder = Fraction.whole(1)
   rules.thresholds.compensation = Fraction { top: 1, bottom: 2 }
-  expect votes_at(:quota(1, 0), rules, Scale { seats: 1, votes: 8 }).is_empty()
+  expect Boundary.quota(1, 0).close_totals(rules, 8) == [7, 5, 3, 1]
+
+  kept = votes_at(:quota(1, 0), rules, Scale { seats: 1, votes: 8 })
+  expect kept.map(votes => votes.sum()) == [5, 5, 5, 3, 3, 3, 1, 1]
 }
 
 test "a compensation threshold above a half is tried, though nobody qualifies just short of it" {
@@ -234,6 +241,13 @@ test "the same holds of the example rules, at each compensation threshold" {
   rules.thresholds.compensation = Fraction.reduced(each(0..=20), 20)
   rules.quota = each(QuotaFormula.all)
   expect_real_near_ties(rules, Scale { seats: 6, votes: each(7, 60, 299) })
+}
+
+test "the same holds at every size, in the largest district that's tried at fifty" {
+  var rules = estonia()
+  rules.divisors.power = Fraction.whole(1)  // The model can then take any number of votes.
+  rules.quota = each(QuotaFormula.all)
+  expect_real_near_ties(rules, Scale { seats: 15, votes: each(50, 100_000) })
 }
 
 // Searches every total up to `size` for those at which whole votes come closest to a quota.

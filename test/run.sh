@@ -39,10 +39,10 @@ expect_exit 0 allocate "$examples/d-hondt.json" "$examples/harbour.json" --decis
 expect_text out '7 seats: 7 awarded (2 by tie decision), 0 awaiting a tie decision'
 
 expect_exit 1 near-ties "$examples/estonia.json"
-expect_text out '3545  elections'
-expect_text out 'Election 620: P1 at the quota for its seat 4, in a district of 12'
+expect_text out '21185  elections'
+expect_text out 'Election 3551: P1 at the quota for its seat 2, in a district of 7'
 
-expect_exit 0 near-ties "$examples/estonia.json" --show 620
+expect_exit 0 near-ties "$examples/estonia.json" --show 3551
 mv out close.json
 expect_exit 1 compare "$examples/estonia.json" close.json
-expect_text out 'P1: older 3, exact 4'
+expect_text out 'P1: older 1, exact 2'
