@@ -591,3 +591,53 @@ test "a district's own quota may be 1 or a fraction, and the rules' may be below
       """
   })
 }
+
+test "names that look the same are refused" with scenarios {
+  with_tool(() => {
+    write_file(
+      "twins",
+      each(
+        `{"council_seats": 3, "parties": ["Pine", "Birch", "Pine\u200b"], "districts": [`
+          + `{"name": "Parish", "seats": 3, `
+          + `"stations": [{"Pine": 100, "Birch": 250, "Pine\u200b": 200}]}]}`,
+        `{"council_seats": 2, "parties": ["Pine", "Birch"], "districts": [`
+          + `{"name": "Old Town", "seats": 1, "stations": [{"Pine": 90, "Birch": 10}]}, `
+          + `{"name": "Old\u00a0Town", "seats": 1, "stations": [{"Pine": 90, "Birch": 10}]}]}`,
+        town.replace("Pine", "Eesti 200").replace("Oak", "Eesti\u{a0}200"),
+      ),
+    )
+
+    refused = run_command("{each("allocate", "compare")} rules twins")
+    expect refused.exit_code == 2 and refused.stdout == ""
+    expect refused.stderr.ends_with(" is used twice\n")
+  })
+}
+
+test "an odd space or an invisible character is accepted in a name with no twin" with scenarios {
+  with_tool(() => {
+    write_file(
+      "odd",
+      `{"council_seats": 10, "parties": ["Valimis\u00adliit", "Eesti\u00a0200", "Põld", "Pold"], `
+        + `"districts": [{"name": "Parish", "seats": 10, "stations": [`
+        + `{"Valimis\u00adliit": 410, "Eesti\u00a0200": 305, "Põld": 190, "Pold": 95}]}]}`,
+    )
+
+    expect run_command("compare rules odd")
+      == CommandResult { stdout: "Every award agrees, for 10 seats.\n" }
+  })
+}
+
+test "stations, decisions and the order have to spell such a name exactly" with scenarios {
+  with_tool(() => {
+    write_file("odd", harbour.replace(`"Birch",`, `"Birch\u200b",`))
+    expect run_command("allocate d-hondt odd")
+      == refusal(`odd: "Harbour" has votes for Birch, which isn't in "parties"`)
+
+    for (name, decisions) in [("Birch", lots), ("Birch", order), ("Harbour", lots)] {
+      odd = "{name}\u{200b}"
+      write_file("odd", harbour.replace(name, odd))
+      expect run_decided("allocate d-hondt odd", decisions).exit_code == 2
+      expect run_decided("allocate d-hondt odd", decisions.replace(name, odd)).exit_code == 0
+    }
+  })
+}
