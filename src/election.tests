@@ -1,3 +1,4 @@
+import random { Rng }
 import ./fraction { Fraction }
 import ./totals { Totals }
 
@@ -70,4 +71,62 @@ test "in any notation, a district's quota is accepted just if it's one vote or m
 test "the same holds on each side of one vote" {
   expect_only_votes_accepted(each(1, 99, 100, 101, 12_880))
   expect quota_read_from("0.99999999999999999") is none
+}
+
+// Returns the characters with this property that a name may have.
+fn allowed_chars(has_property: fn(Char) -> Bool) -> List<Char> {
+  var chars = List<Char>()
+  for code in 0..=0x10ffff {
+    char = Char.of(u32(code)) else continue
+    if has_property(char) and not char.is_unsafe_to_print() { chars.push(char) }
+  }
+
+  chars
+}
+
+const invisibles: List<Char> = allowed_chars(char => unicode.is_default_ignorable(char))
+const spaces: List<Char> = allowed_chars(char => char.is_space())
+
+fn some_of(edit rng: Rng, chars: [Char], fewest: Int) -> Text {
+  List.filled_by(rng.between(fewest, 2), _ => "{chars[rng.below(chars.size)]}").join("")
+}
+
+// Types the name in another way that a reader would take for the same.
+fn retyped(edit rng: Rng, name: Str) -> Text {
+  spaced = some_of(edit rng, spaces, 0)
+    + name.replace(" ", some_of(edit rng, spaces, 1))
+    + some_of(edit rng, spaces, 0)
+  cased = if rng.below(2) == 0 { unicode.upper(spaced) } else { spaced }
+  accented = if rng.below(2) == 0 { unicode.nfd(cased) } else { cased }
+  var typed = some_of(edit rng, invisibles, 0)
+  for char in accented.chars { typed.add("{char}{some_of(edit rng, invisibles, 0)}") }
+  typed
+}
+
+// No two of these are the same name. The last begins with a Cyrillic letter.
+const plain_names: List<Text> = ["Põld 200", "Põld200", "Põ ld 200", "Pold 200", "\u{420}old 200"]
+
+test "however they're typed, two names are refused just if they're the same name" (seed: Int) {
+  var rng = random.new(seed)
+  for first in plain_names {
+    for second in plain_names {
+      (one, other) = (retyped(edit rng, first), retyped(edit rng, second))
+      parties = town.replace("Pine", one).replace("Oak", other)
+      districts = town.replace("Harbour", one).replace("Old Town", other)
+      if first == second {
+        expect Election.parse(parties) fails Mistake.repeated_name(_)
+        expect Election.parse(districts) fails Mistake.repeated_name(_)
+      } else {
+        expect Election.parse(parties).parties == [one, "Birch", other, "Rowan"]
+        expect Election.parse(districts).districts.map(district => district.name) == [one, other]
+      }
+    }
+  }
+}
+
+test "no invisible character or kind of space makes a new name" {
+  for char in invisibles + spaces {
+    twin = "Old {char} Town"
+    expect Election.parse(town.replace("Harbour", twin)) fails Mistake.repeated_name("Old Town")
+  }
 }
