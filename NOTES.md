@@ -61,7 +61,8 @@
 - `invent` and `near-ties` count the refused elections that have no difference, and fail if that's
   all of them.
 - A party that a polling station leaves out has no votes there. A party that isn't listed is refused,
-  as are unknown or repeated fields, names with control characters, and names that differ only in case.
+  as are unknown or repeated fields, and names with control characters or with marks that change the
+  direction of text.
 - An election's votes have to add up to less than 2^63, and a number in the rules may have 18 digits,
   or 17 as a percentage.
 - The divisors have to rise. Their power has to equal a fraction whose terms are at most 1000, since

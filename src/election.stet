@@ -95,12 +95,23 @@ pub fn is_printable(name: Str) -> Bool {
   not name.is_blank() and not name.char_list().any(char => char.is_unsafe_to_print())
 }
 
-// Names that differ only in case or outer spaces would be confused in a report.
+// Names that look the same would be confused in a report.
 fn check_distinct(names: [Name]) {
   var seen = Set<Text>()
   for name in names {
-    if not seen.add(unicode.name_key(name)) { fail Mistake.repeated_name(name) }
+    if not seen.add(appearance(name)) { fail Mistake.repeated_name(name) }
   }
+}
+
+// Leaves out case, invisible characters, and the kind and number of spaces. The invisible ones go
+// first, since one may stand between two spaces, or between a letter and its accent.
+fn appearance(name: Str) -> Text {
+  var visible = ""
+  for char in name.chars {
+    if not unicode.is_default_ignorable(char) { visible.push_char(char) }
+  }
+
+  unicode.name_key(unicode.words(visible).join(" "))
 }
 
 fn check_parties_are_listed(election: Election) {
