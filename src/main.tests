@@ -1,5 +1,8 @@
 // These tests run the real main, and the real Python, on a simulated machine.
+import sim
 import server/scenarios { CommandResult, run_command, write_file }
+import ./election { Votes }
+import ./older { Older, OlderAllocation }
 
 const estonia: Str = embed "../examples/estonia.json"
 const town: Str = embed "../examples/town.json"
@@ -640,4 +643,42 @@ test "stations, decisions and the order have to spell such a name exactly" with 
       expect run_decided("allocate d-hondt odd", decisions.replace(name, odd)).exit_code == 0
     }
   })
+}
+
+// Passes calls on to the real module, until one panics as it would if the module's process died.
+type Dying { fatal_call: Int }
+
+fn Dying.is_due(self) -> Bool {
+  Older.total.calls.size + Older.allocate.calls.size + 1 == @fatal_call
+}
+
+Dying is Older {
+  fn total(self, election: Election) -> List<List<Votes>> {
+    if @is_due() { panic("the process ended") }
+    Older.total(election)
+  }
+
+  fn allocate(self, rules: Rules, totals: Totals) -> OlderAllocation {
+    if @is_due() { panic("the process ended") }
+    Older.allocate(rules, totals)
+  }
+}
+
+test "any command exits with 3 and no report, whichever call the older module dies in"
+    with scenarios {
+  (command, calls) = each(
+    ("allocate rules town", 1),
+    ("compare rules town", 2),
+    ("invent rules --count 3", 6),
+    ("near-ties rules --seats 1 --votes 1", 4),
+  )
+
+  sim.allow_panics(1)
+  with Older = Dying { fatal_call: each(1..=calls) } {
+    with_tool(() => {
+      failed = run_command(command)
+      expect failed.exit_code == 3 and failed.stdout == ""
+      expect failed.stderr.contains("seat-audit: the older module failed: ")
+    })
+  }
 }
