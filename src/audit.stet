@@ -40,8 +40,9 @@ pub fn Audit.of(rules: Rules, totals: Totals, decisions: Decisions = Decisions {
     given_rules == rules and given_totals == totals
   }
 
+  claim Older.allocate.calls.size <= 1
   claim if succeeds {
-    last Older.allocate returned answer and identical(answer, result.older)
+    any Older.allocate returned answer { identical(answer, result.older) }
   }
 
   // A council that's left short of seats is never passed as correct.
@@ -49,11 +50,13 @@ pub fn Audit.of(rules: Rules, totals: Totals, decisions: Decisions = Decisions {
 
   // A refusal never hides a difference.
   claim if fails NobodyQualifies(_) {
-    last Older.allocate returned answer and any first_difference(exact, older) returned _ {
-      exact.follows(rules, totals)
-        and exact.obeys(decisions, totals)
-        and identical(older, answer)
-        and every_award_agrees(exact, older)
+    any Older.allocate returned answer {
+      any first_difference(exact, older) returned _ {
+        exact.follows(rules, totals)
+          and exact.obeys(decisions, totals)
+          and identical(older, answer)
+          and every_award_agrees(exact, older)
+      }
     }
   }
 

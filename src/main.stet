@@ -14,7 +14,7 @@ import ./election_rules { Rules }
 import ./fraction { Positive }
 import ./invention { CouncilSize, Scale, invent }
 import ./near_ties
-import ./older { BadAnswer }
+import ./older { BadAnswer, Older, catch_crash }
 import ./survey { Survey }
 import ./totals { Totals }
 
@@ -161,6 +161,10 @@ fn run(command: Command) -> Report {
 fn report_error(exit_code: u8, message: Str) -> u8 {
   io.report(exit_code, "seat-audit: {system.unquoted_line(message)}")
 }
+
+// The older module is only called where its crash would be caught.
+claim before Older.total inside catch_crash { true }
+claim before Older.allocate inside catch_crash { true }
 
 fn main() -> u8 {
   claim every run returned report {

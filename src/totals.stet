@@ -1,6 +1,6 @@
 // Each district's vote totals. The older module adds them up, and both allocations start from them.
 import ./election { District, Election, Name, OwnQuota, Party, Seats, Votes }
-import ./older { BadAnswer, Older }
+import ./older { BadAnswer, Older, catch_crash }
 
 pub data Totals { council_seats: Seats, parties: List<Name>, districts: List<DistrictTotals> }
   where districts.sum(district => district.seats) <= council_seats,
@@ -25,7 +25,7 @@ pub fn Totals.from_older_module(election: Election) -> Totals {
     }
   }
 
-  rows = Older.total(election)
+  rows = catch_crash(() => Older.total(election))
   if rows.size != election.districts.size { fail BadAnswer.wrong_totals }
 
   var districts = List<DistrictTotals>()
