@@ -1,10 +1,9 @@
 # Notes
 
 ## Open questions about the spec
-- **What should happen when the order can't fill a tie's seats?** Nothing was drawn among the parties
-  that it leaves out, so by rule 2 it doesn't choose among them. For now the whole tie stays open, even
-  a seat that a listed party is sure of, and one decision settles it. That seat could be awarded at
-  once instead, but the reports and the decisions file have no words for a tie that's partly decided.
+- **Should `invent --show N` be refused when N is above `--count`?** It prints election N whatever the
+  count is, since the count doesn't change any election. For now that isn't taken as dropping an option
+  under rule 8, because `--show` is meant to be added to a run's own options.
 
 ## Rules that must always hold
 1. Whatever is decided, awarded seats plus seats awaiting a tie decision equal the council's size.
@@ -20,6 +19,7 @@
 7. A tie decision only chooses among the parties that are exactly tied for those seats. It never takes
    back a seat that was awarded without it. The same goes for a drawn order, so a count with no tie is
    the same under any order.
+8. Nothing that's given on the command line is silently dropped.
 
 ## Other rules
 - There are no candidates or personal mandates. An independent is entered as a party.
@@ -42,6 +42,8 @@
 - A tie in compensation can be decided while a district tie is open, if none of its parties is in that.
 - A drawn order decides a tie if it lists at least as many of the tie's parties as there are tied
   seats. They go to those that come first. Such a tie is a decided tie like any other.
+- A tie that the order can't fill stays open for all of its seats, even one that a listed party is sure
+  of. One decision settles it.
 - A decision goes against the order if one of its losers comes before one of its winners, and then it
   refuses the whole count. It may choose freely among the parties that the order leaves out.
 - An order that names a party twice, or one that isn't in the election, refuses the whole count, even
@@ -55,6 +57,8 @@
 - The older module isn't told the decisions or the drawn order. It agrees with a decided tie if it gives
   the winners those seats, in any order, and goes against it only if it gives such a seat to a party
   that lost the tie.
+- `compare` stops at the first difference, even if that's a tie, so a later rounding error can go
+  unreported.
 - A comparison lists every decided tie. One that differs also lists every seat that's waiting or can't
   be filled.
 - If the older module fails on one election, `invent` and `near-ties` stop with no report.
@@ -71,7 +75,8 @@
   rule hides, such as a quota or a divisor at which P1 is below the threshold. It may also leave out
   a threshold or a remainder that's only a few of the `--votes`, or that would take over 1000 parties
   to try, which means one of about 0.2% or less.
-- A near tie is at one boundary. None has a district's own quota, two parties level on different
-  numbers of quotas, or divisors that are skipped for district seats.
+- `near-ties` doesn't try a district's own quota.
+- A near tie is at one boundary. None has two parties level on different numbers of quotas, or divisors
+  that are skipped for district seats.
 - A refused election is one side of a near tie only at the compensation threshold, where one vote
   decides whether anybody qualifies. Anywhere else, both sides have to be allocated.
