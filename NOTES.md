@@ -1,10 +1,5 @@
 # Notes
 
-## Open questions about the spec
-- **Should `invent --show N` be refused when N is above `--count`?** It prints election N whatever the
-  count is, since the count doesn't change any election. For now that isn't taken as dropping an option
-  under rule 8, because `--show` is meant to be added to a run's own options.
-
 ## Rules that must always hold
 1. Whatever is decided, awarded seats plus seats awaiting a tie decision equal the council's size.
 2. Unless the count is refused, every exact tie is reported, decided or not. A tie is never settled by
@@ -51,7 +46,8 @@
 - If seats remain and no party reaches the threshold, the election is refused with no report, so its
   ties aren't listed. The older module is still compared with the rounds as far as they go, and a
   difference is reported in place of the refusal.
-- The older module gives a tied seat to the party that's listed first, so every open tie is a difference.
+- The older module never reports a tie, so every open tie is a difference. It gives a tied seat to the
+  party whose float is highest, and to the one that's listed first only if their floats are equal too.
   `near-ties` builds exact ties, so it exits with 1 for almost any rules. Its table tells ties apart
   from rounding errors.
 - The older module isn't told the decisions or the drawn order. It agrees with a decided tie if it gives
