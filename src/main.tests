@@ -1,43 +1,16 @@
 // These tests run the real main, and the real Python, on a simulated machine.
 import sim
 import server/scenarios { CommandResult, run_command, write_file }
+import ./commands { refusal, run_decided, text_of, with_tool }
 import ./election { Votes }
 import ./older { Older, OlderAllocation }
 
-const estonia: Str = embed "../examples/estonia.json"
-const town: Str = embed "../examples/town.json"
-const tie: Str = embed "../examples/tie.json"
-const lost_seat: Str = embed "../examples/lost-seat.json"
-const d_hondt: Str = embed "../examples/d-hondt.json"
-const harbour: Str = embed "../examples/harbour.json"
-const lots: Str = embed "../examples/lots.json"
-const order: Str = embed "../examples/order.json"
-const town_seats: Str = embed "../test/town-seats.txt"
-
-fn with_tool(scene: fn()) {
-  scenarios.run(
-    main,
-    autostart: false,
-    files: [
-      ("rules", estonia),
-      ("town", town),
-      ("tie", tie),
-      ("d-hondt", d_hondt),
-      ("harbour", harbour),
-    ],
-    scene,
-  )
-}
-
-fn refusal(message: Str) -> CommandResult {
-  CommandResult { exit_code: 2, stderr: "seat-audit: {message}\n" }
-}
-
 test "allocate prints every award, and exits with 1 if there's a tie" with scenarios {
   with_tool(() => {
-    expect run_command("allocate rules town") == CommandResult { stdout: town_seats }
+    expect run_command("allocate estonia.json town.json")
+      == CommandResult { stdout: text_of("town-seats.txt") }
 
-    tied = run_command("allocate rules tie")
+    tied = run_command("allocate estonia.json tie.json")
     expect tied.exit_code == 1
       and tied.stdout.contains("1: TIE between A (5 / 1^0.9), B (5 / 1^0.9)")
   })
@@ -45,28 +18,28 @@ test "allocate prints every award, and exits with 1 if there's a tie" with scena
 
 test "input that can't be used is refused, with the reason" with scenarios {
   with_tool(() => {
-    expect run_command("allocate rules lost") == refusal(`"lost": no such file or folder`)
+    expect run_command("allocate estonia.json lost") == refusal(`"lost": no such file or folder`)
 
-    write_file("bad", estonia.replace("0.75", "2"))
-    expect run_command("allocate bad town")
+    write_file("bad", text_of("estonia.json").replace("0.75", "2"))
+    expect run_command("allocate bad town.json")
       == refusal(`bad: "remainder": must be above 0 and at most 1`)
 
-    write_file("bad", town.replace("13", "3"))
-    expect run_command("allocate rules bad")
+    write_file("bad", text_of("town.json").replace("13", "3"))
+    expect run_command("allocate estonia.json bad")
       == refusal("bad: the districts have more seats than the council")
 
-    write_file("bad", estonia.replace("5%", "50%"))
-    expect run_command("allocate bad town")
+    write_file("bad", text_of("estonia.json").replace("5%", "50%"))
+    expect run_command("allocate bad town.json")
       == refusal("seats remain for compensation, but no party with votes reaches the threshold")
   })
 }
 
 test "compare exits with 0 if every award agrees, and with 1 if not" with scenarios {
   with_tool(() => {
-    expect run_command("compare rules town")
+    expect run_command("compare estonia.json town.json")
       == CommandResult { stdout: "Every award agrees, for 13 seats.\n" }
 
-    tied = run_command("compare rules tie")
+    tied = run_command("compare estonia.json tie.json")
     expect tied.exit_code == 1 and tied.stdout.contains("older:  B (float 5)")
   })
 }
@@ -74,8 +47,8 @@ test "compare exits with 0 if every award agrees, and with 1 if not" with scenar
 test "seats that the older module gives when nobody qualifies are a difference" with scenarios {
   with_tool(() => {
     // Each party has half of the votes, and as a float this threshold is a half too.
-    write_file("majority", estonia.replace("5%", "0.500000000000000001"))
-    compared = run_command("compare majority tie")
+    write_file("majority", text_of("estonia.json").replace("5%", "0.500000000000000001"))
+    compared = run_command("compare majority tie.json")
     expect compared.exit_code == 1 and compared.stdout == """
       The first award that differs is seat 1 in compensation.
         older:  B (float 5)
@@ -90,8 +63,8 @@ test "seats that the older module gives when nobody qualifies are a difference" 
 
 test "a failure of the older module exits with 3" with scenarios {
   with_tool(() => {
-    write_file("steep", estonia.replace("0.9", "1000"))
-    failed = run_command("compare steep town")
+    write_file("steep", text_of("estonia.json").replace("0.9", "1000"))
+    failed = run_command("compare steep town.json")
     expect failed.exit_code == 3
       and failed.stderr.starts_with("seat-audit: the older module failed: ")
   })
@@ -105,22 +78,22 @@ fn expect_repeatable(command: Str) {
   expect not examples.is_empty()
   for example in examples {
     write_file("shown", run_command("{command} --show {example.cut(':').0}").stdout)
-    expect run_command("compare rules shown")
+    expect run_command("compare estonia.json shown")
       == CommandResult { exit_code: 1, stdout: example.cut('\n').1 else "" }
   }
 }
 
 test "an invented election that differs can be shown, and compared again" with scenarios {
-  with_tool(() => expect_repeatable("invent rules --count 50 --votes 500 --seed 7"))
+  with_tool(() => expect_repeatable("invent estonia.json --count 50 --votes 500 --seed 7"))
 }
 
 test "invent exits with 0 only if it compared some elections, and all agreed" with scenarios {
   with_tool(() => {
-    agreed = run_command("invent rules --count 20 --votes 1000000000")
+    agreed = run_command("invent estonia.json --count 20 --votes 1000000000")
     expect agreed.exit_code == 0
       and agreed.stdout.starts_with("20  elections\n20  every award agrees\n")
 
-    write_file("strict", estonia.replace("5%", "100%"))
+    write_file("strict", text_of("estonia.json").replace("5%", "100%"))
     expect run_command("invent strict --count 20 --votes 1000000000")
       == refusal("these rules and options give no election that can be allocated")
   })
@@ -128,38 +101,23 @@ test "invent exits with 0 only if it compared some elections, and all agreed" wi
 
 test "a near tie that differs can be shown, and compared again" with scenarios {
   with_tool(() => {
-    expect_repeatable("near-ties rules --seats 7")
-    expect run_command("near-ties rules --seats 1 --show 1000")
+    expect_repeatable("near-ties estonia.json --seats 7")
+    expect run_command("near-ties estonia.json --seats 1 --show 1000")
       == refusal("--show is past the last of the 276 elections")
   })
 }
 
 test "near ties find a lost seat in a small council" with scenarios {
   with_tool(() => {
-    survey = run_command("near-ties rules --seats {each(7, 9, 11)}")
+    survey = run_command("near-ties estonia.json --seats {each(7, 9, 11)}")
     expect survey.stdout.contains("effect: the parties end up with different seats")
   })
-}
-
-fn run_decided(command: Str, decisions: Str) -> CommandResult {
-  write_file("lots", decisions)
-  run_command("{command} --decisions lots")
-}
-
-// Four parties tie for Harbour's three seats.
-fn four_way_tie(council_seats: Int, other_district: Str) -> Text {
-  `{"council_seats": `
-    + "{council_seats}"
-    + `, "parties": ["Pine", "Birch", "Oak", "Rowan"], "districts": [`
-    + `{"name": "Harbour", "seats": 3, "stations": [`
-    + `{"Pine": 750, "Birch": 750, "Oak": 750, "Rowan": 750}]}, `
-    + "{other_district}]}"
 }
 
 test "a district's decision lets compensation go on, to a tie of its own" with scenarios {
   with_tool(() => {
     decisions = `{"districts": {"Harbour": {"tied": ["Pine", "Birch"], "winners": ["Birch"]}}}`
-    counted = run_decided("allocate d-hondt harbour", decisions)
+    counted = run_decided("allocate d-hondt.json harbour.json", decisions)
     expect counted.exit_code == 1 and counted.stdout == """
       District Harbour: 3 seats, quota 200
         1-2: Birch (300 / 200 - 0), Pine (300 / 200 - 0)
@@ -186,7 +144,7 @@ test "a district's decision lets compensation go on, to a tie of its own" with s
 
 test "allocate exits with 0 once every tie is decided" with scenarios {
   with_tool(() => {
-    counted = run_decided("allocate d-hondt harbour", lots)
+    counted = run_command("allocate d-hondt.json harbour.json --decisions lots.json")
     expect counted.exit_code == 0 and counted.stdout == """
       District Harbour: 3 seats, quota 200
         1-2: Birch (300 / 200 - 0), Pine (300 / 200 - 0)
@@ -213,11 +171,8 @@ test "allocate exits with 0 once every tie is decided" with scenarios {
 
 test "a decision's seats share a line, and another district's tie may stay open" with scenarios {
   with_tool(() => {
-    hill = `{"name": "Hill", "seats": 3, "stations": [{"Pine": 450, "Birch": 450}]}`
-    write_file("four", four_way_tie(9, hill))
-    decisions = `{"districts": {"Harbour": {"tied": ["Rowan", "Pine", "Oak", "Birch"], `
-      + `"winners": ["Rowan", "Birch", "Oak"]}}}`
-    counted = run_decided("allocate d-hondt four", decisions)
+    counted =
+      run_command("allocate d-hondt.json two-district-ties.json --decisions pine-loses.json")
     expect counted.exit_code == 1 and counted.stdout == """
       District Harbour: 3 seats, quota 1000
         1-3: DECIDED for Birch, Oak, Rowan, in a tie between Birch (750 / 1000 - 0), Oak (750 / 1000 - 0), Pine (750 / 1000 - 0), Rowan (750 / 1000 - 0)
@@ -243,7 +198,7 @@ test "a decision's seats share a line, and another district's tie may stay open"
 
 test "a decision that can't be used is refused, with its round and the reason" with scenarios {
   with_tool(() => {
-    command = each("allocate d-hondt harbour", "compare d-hondt harbour")
+    command = each("allocate d-hondt.json harbour.json", "compare d-hondt.json harbour.json")
     for (part, bad, place, reason) in [
       ("Harbour", "harbour", "district harbour", "the election has no such district"),
       ("Harbour", "Hill", "district Hill", "that round has no tie"),
@@ -257,7 +212,7 @@ test "a decision that can't be used is refused, with its round and the reason" w
       (`["Birch"]`, `["Oak"]`, "district Harbour", "the winner Oak isn't in the tie"),
       (`["Oak"]`, `["Oak", "Birch"]`, "compensation", "it has 2 winners for 1 seat"),
     ] {
-      expect run_decided(command, lots.replace(part, bad))
+      expect run_decided(command, text_of("lots.json").replace(part, bad))
         == refusal("the decision for {place} can't be used: {reason}")
     }
 
@@ -266,7 +221,7 @@ test "a decision that can't be used is refused, with its round and the reason" w
         "the decision for compensation can't be used: that round is only waiting for a district tie"
       )
     expect run_decided(command, `{"district": {}}`)
-      == refusal("lots: line 1: district isn't allowed here. Did you mean districts?")
+      == refusal("decisions: line 1: district isn't allowed here. Did you mean districts?")
     expect run_command("{command} --decisions lost") == refusal(`"lost": no such file or folder`)
   })
 }
@@ -274,9 +229,7 @@ test "a decision that can't be used is refused, with its round and the reason" w
 test "compare agrees with decisions that went the older module's way, and lists them"
     with scenarios {
   with_tool(() => {
-    decisions = `{"districts": {"Harbour": {"tied": ["Pine", "Birch"], "winners": ["Pine"]}}, `
-      + `"compensation": {"tied": ["Oak", "Birch"], "winners": ["Birch"]}}`
-    compared = run_decided("compare d-hondt harbour", decisions)
+    compared = run_command("compare d-hondt.json harbour.json --decisions other-lots.json")
     expect compared.exit_code == 0 and compared.stdout == """
       Every award agrees, for 7 seats.
         also:   in district Harbour, a tie for 1 seat between Birch (300 / 200 - 1), Pine (300 / 200 - 1), decided for Pine
@@ -288,7 +241,7 @@ test "compare agrees with decisions that went the older module's way, and lists 
 
 test "compare says when the older module goes against a decision" with scenarios {
   with_tool(() => {
-    compared = run_decided("compare d-hondt harbour", lots)
+    compared = run_command("compare d-hondt.json harbour.json --decisions lots.json")
     expect compared.exit_code == 1 and compared.stdout == """
       The first award that differs is seat 3 in district Harbour.
         older:  Pine (float 0.5)
@@ -305,12 +258,8 @@ test "compare says when the older module goes against a decision" with scenarios
 
 test "compare goes on past a decided tie, and finds the rounding error after it" with scenarios {
   with_tool(() => {
-    parish =
-      `{"name": "Parish", "seats": 7, "stations": [{"Pine": 506, "Birch": 1000, "Oak": 518}]}`
-    write_file("four", four_way_tie(10, parish))
-    decisions = `{"districts": {"Harbour": {"tied": ["Pine", "Birch", "Oak", "Rowan"], `
-      + `"winners": ["Oak", "Pine", "Birch"]}}}`
-    compared = run_decided("compare rules four", decisions)
+    decisions = text_of("rowan-loses.json")
+    compared = run_decided("compare estonia.json tie-then-lost-seat.json", decisions)
     expect compared.exit_code == 1 and compared.stdout == """
       The first award that differs is seat 7 in district Parish.
         older:  no award
@@ -322,23 +271,28 @@ test "compare goes on past a decided tie, and finds the rounding error after it"
 
       """
 
-    expect run_decided("compare rules four", decisions.replace(`, "Rowan"`, "")) == refusal(
-      "the decision for district Harbour can't be used: "
-        + `"tied" must name these parties, once each: Birch, Oak, Pine, Rowan`
+    expect run_decided(
+      "compare estonia.json tie-then-lost-seat.json",
+      decisions.replace(`, "Rowan"`, ""),
     )
+      == refusal(
+        "the decision for district Harbour can't be used: "
+          + `"tied" must name these parties, once each: Birch, Oak, Pine, Rowan`
+      )
   })
 }
 
 test "a drawn order finishes the count in one run, just as its decisions would" with scenarios {
   with_tool(() => {
-    command = each("allocate d-hondt harbour", "compare d-hondt harbour")
-    expect run_decided(command, order) == run_decided(command, lots)
+    command = each("allocate d-hondt.json harbour.json", "compare d-hondt.json harbour.json")
+    expect run_command("{command} --decisions order.json")
+      == run_command("{command} --decisions lots.json")
   })
 }
 
 test "a party that the order leaves out loses to those that it lists" with scenarios {
   with_tool(() => {
-    counted = run_decided("allocate d-hondt harbour", `{"order": ["Pine", "Oak"]}`)
+    counted = run_decided("allocate d-hondt.json harbour.json", `{"order": ["Pine", "Oak"]}`)
     expect counted.exit_code == 0 and counted.stdout == """
       District Harbour: 3 seats, quota 200
         1-2: Birch (300 / 200 - 0), Pine (300 / 200 - 0)
@@ -365,7 +319,7 @@ test "a party that the order leaves out loses to those that it lists" with scena
 
 test "a tie between parties that the order leaves out stays open" with scenarios {
   with_tool(() => {
-    command = each("allocate d-hondt harbour", "compare d-hondt harbour")
+    command = each("allocate d-hondt.json harbour.json", "compare d-hondt.json harbour.json")
     counted = run_decided(command, each(`{"order": ["Oak"]}`, `{"order": []}`))
     expect counted.exit_code == 1 and counted == run_command(command)
   })
@@ -373,14 +327,10 @@ test "a tie between parties that the order leaves out stays open" with scenarios
 
 test "a party below the threshold gets no seat by coming first in the order" with scenarios {
   with_tool(() => {
-    write_file(
-      "parish",
-      `{"council_seats": 5, "parties": ["Pine", "Birch", "Oak", "Elm"], "districts": [`
-        + `{"name": "Parish", "seats": 3, "stations": [`
-        + `{"Pine": 320, "Birch": 320, "Oak": 320, "Elm": 40}]}]}`,
+    counted = run_decided(
+      "allocate d-hondt.json below-threshold.json",
+      `{"order": ["Elm", "Oak", "Pine", "Birch"]}`,
     )
-
-    counted = run_decided("allocate d-hondt parish", `{"order": ["Elm", "Oak", "Pine", "Birch"]}`)
     expect counted.exit_code == 0 and counted.stdout == """
       District Parish: 3 seats, quota (1000/3)
         1-3: Birch (320 / (1000/3) - 0), Oak (320 / (1000/3) - 0), Pine (320 / (1000/3) - 0)
@@ -400,15 +350,9 @@ test "a party below the threshold gets no seat by coming first in the order" wit
   })
 }
 
-const no_tie: Str = """
-  \{"council_seats": 3, "parties": ["Pine", "Birch"],
-   "districts": [\{"name": "Harbour", "seats": 3, "stations": [\{"Pine": 300, "Birch": 301}]}]}
-  """
-
 test "an order that isn't needed is accepted, and changes nothing" with scenarios {
   with_tool(() => {
-    write_file("close", no_tie)
-    counted = run_decided("allocate d-hondt close", `{"order": ["Pine", "Birch"]}`)
+    counted = run_decided("allocate d-hondt.json no-tie.json", `{"order": ["Pine", "Birch"]}`)
     expect counted.exit_code == 0 and counted.stdout == """
       District Harbour: 3 seats, quota (601/3)
         1: Birch (301 / (601/3) - 0)
@@ -429,8 +373,7 @@ test "an order that isn't needed is accepted, and changes nothing" with scenario
 
 test "an order with a repeated or unknown party is refused, even with no tie" with scenarios {
   with_tool(() => {
-    write_file("close", no_tie)
-    command = each("allocate d-hondt close", "compare d-hondt close")
+    command = each("allocate d-hondt.json no-tie.json", "compare d-hondt.json no-tie.json")
     expect run_decided(command, `{"order": ["Birch", "Rowan", "Pine"]}`)
       == refusal("the order can't be used: the election has no party Rowan")
     expect run_decided(command, `{"order": ["Birch", "Pine", "Birch"]}`)
@@ -440,7 +383,8 @@ test "an order with a repeated or unknown party is refused, even with no tie" wi
 
 test "compare agrees with an order that goes the older module's way" with scenarios {
   with_tool(() => {
-    compared = run_decided("compare d-hondt harbour", `{"order": ["Pine", "Birch", "Oak"]}`)
+    compared =
+      run_decided("compare d-hondt.json harbour.json", `{"order": ["Pine", "Birch", "Oak"]}`)
     expect compared.exit_code == 0 and compared.stdout == """
       Every award agrees, for 7 seats.
         also:   in district Harbour, a tie for 1 seat between Birch (300 / 200 - 1), Pine (300 / 200 - 1), decided for Pine
@@ -450,13 +394,10 @@ test "compare agrees with an order that goes the older module's way" with scenar
   })
 }
 
-const harbour_for_birch: Str =
-  `"districts": {"Harbour": {"tied": ["Pine", "Birch"], "winners": ["Birch"]}}`
-
 test "a decision may stand beside an order that agrees with it" with scenarios {
   with_tool(() => {
-    decisions = `{"order": ["Birch", "Oak", "Pine"], ` + harbour_for_birch + "}"
-    compared = run_decided("compare d-hondt harbour", decisions)
+    decisions = text_of("order-and-lot.json")
+    compared = run_decided("compare d-hondt.json harbour.json", decisions)
     expect compared.exit_code == 1 and compared.stdout == """
       The first award that differs is seat 3 in district Harbour.
         older:  Pine (float 0.5)
@@ -471,12 +412,16 @@ test "a decision may stand beside an order that agrees with it" with scenarios {
 
 test "a decision that goes against the order is refused, with its round" with scenarios {
   with_tool(() => {
-    command = each("allocate d-hondt harbour", "compare d-hondt harbour")
-    expect run_decided(command, `{"order": ["Pine", "Birch", "Oak"], ` + harbour_for_birch + "}")
-      == refusal(
-        "the decision for district Harbour can't be used: the order puts Pine before the winner Birch"
-      )
-    expect run_decided(command, lots.replace(`"districts"`, `"order": ["Birch"], "districts"`))
+    command = each("allocate d-hondt.json harbour.json", "compare d-hondt.json harbour.json")
+    pine_first =
+      text_of("order-and-lot.json").replace(`"Birch", "Oak", "Pine"`, `"Pine", "Birch", "Oak"`)
+    expect run_decided(command, pine_first) == refusal(
+      "the decision for district Harbour can't be used: the order puts Pine before the winner Birch"
+    )
+    expect run_decided(
+      command,
+      text_of("lots.json").replace(`"districts"`, `"order": ["Birch"], "districts"`),
+    )
       == refusal(
         "the decision for compensation can't be used: the order puts Birch before the winner Oak"
       )
@@ -486,10 +431,10 @@ test "a decision that goes against the order is refused, with its round" with sc
 test "a decision that doesn't fit is refused, even if the order could do without it"
     with scenarios {
   with_tool(() => {
-    decisions = `{"order": ["Birch", "Oak", "Pine"], ` + harbour_for_birch + "}"
-    expect run_decided("allocate d-hondt harbour", decisions.replace("Harbour", "Hill"))
+    decisions = text_of("order-and-lot.json")
+    expect run_decided("allocate d-hondt.json harbour.json", decisions.replace("Harbour", "Hill"))
       == refusal("the decision for district Hill can't be used: that round has no tie")
-    expect run_decided("allocate d-hondt harbour", decisions.replace(`["Birch"]`, "[]"))
+    expect run_decided("allocate d-hondt.json harbour.json", decisions.replace(`["Birch"]`, "[]"))
       == refusal("the decision for district Harbour can't be used: it has 0 winners for 1 seat")
   })
 }
@@ -500,10 +445,9 @@ test "a second file of decisions is refused, and doesn't replace the first" with
       "pine",
       `{"districts": {"Harbour": {"tied": ["Pine", "Birch"], "winners": ["Pine"]}}}`,
     )
-    write_file("order", order)
     command = each("allocate", "compare")
     expect_repeat_refused(
-      "{command} d-hondt harbour --decisions pine --decisions order",
+      "{command} d-hondt.json harbour.json --decisions pine --decisions order.json",
       "decisions",
     )
   })
@@ -511,25 +455,24 @@ test "a second file of decisions is refused, and doesn't replace the first" with
 
 test "any option that's given twice is refused, even with the same value" with scenarios {
   with_tool(() => {
-    write_file("lots", lots)
     for (command, option, value) in [
-      ("allocate d-hondt harbour", "decisions", "lots"),
-      ("compare d-hondt harbour", "decisions", "lots"),
-      ("invent rules", "count", "5"),
-      ("invent rules", "seed", "1"),
-      ("invent rules", "seats", "3"),
-      ("invent rules", "votes", "90"),
-      ("invent rules", "show", "1"),
-      ("near-ties rules", "seats", "3"),
-      ("near-ties rules", "votes", "90"),
-      ("near-ties rules", "show", "1"),
+      ("allocate d-hondt.json harbour.json", "decisions", "lots.json"),
+      ("compare d-hondt.json harbour.json", "decisions", "lots.json"),
+      ("invent estonia.json", "count", "5"),
+      ("invent estonia.json", "seed", "1"),
+      ("invent estonia.json", "seats", "3"),
+      ("invent estonia.json", "votes", "90"),
+      ("invent estonia.json", "show", "1"),
+      ("near-ties estonia.json", "seats", "3"),
+      ("near-ties estonia.json", "votes", "90"),
+      ("near-ties estonia.json", "show", "1"),
     ] {
       expect_repeat_refused("{command} --{option} {value} --{option} {value}", option)
       expect_repeat_refused("{command} --{option}={value} --{option} {value}", option)
     }
 
-    expect_repeat_refused("invent rules --seed 2 --count 5 --seed 2", "seed")
-    expect_repeat_refused("invent --seed 2 rules --seed 3", "seed")
+    expect_repeat_refused("invent estonia.json --seed 2 --count 5 --seed 2", "seed")
+    expect_repeat_refused("invent --seed 2 estonia.json --seed 3", "seed")
   })
 }
 
@@ -543,8 +486,11 @@ test "a district's quota that's written as a share is refused, with its place" w
   with_tool(() => {
     command = each("allocate", "compare")
     for share in [`"14%"`, "0.14", `"1/7"`, `"100%"`, `"28900%"`, "0"] {
-      write_file("bad", lost_seat.replace(`"stations"`, `"quota": ` + share + `, "stations"`))
-      expect run_command("{command} rules bad") == refusal(
+      write_file(
+        "bad",
+        text_of("lost-seat.json").replace(`"stations"`, `"quota": ` + share + `, "stations"`),
+      )
+      expect run_command("{command} estonia.json bad") == refusal(
         `bad: "districts[0].quota": must be a number of votes, not a share or a percentage: `
           + `1 or more, such as 128.8 or "2024/7", of at most 18 digits`
       )
@@ -554,16 +500,7 @@ test "a district's quota that's written as a share is refused, with its place" w
 
 test "a district's own quota may be 1 or a fraction, and the rules' may be below 1" with scenarios {
   with_tool(() => {
-    write_file(
-      "islands",
-      `{"council_seats": 12, "parties": ["Pine", "Birch", "Oak"], "districts": [`
-        + `{"name": "Parish", "seats": 7, "quota": "2024/7", `
-        + `"stations": [{"Pine": 506, "Birch": 1000, "Oak": 518}]}, `
-        + `{"name": "Islet", "seats": 2, "quota": 1, "stations": [{"Pine": 1, "Oak": 1}]}, `
-        + `{"name": "Reef", "seats": 3, "stations": [{"Birch": 2}]}]}`,
-    )
-
-    counted = run_command("allocate rules islands")
+    counted = run_command("allocate estonia.json islands.json")
     expect counted.exit_code == 0 and counted.stdout == """
       District Parish: 7 seats, quota (2024/7)
         1: Birch (1000 / (2024/7) - 0)
@@ -599,18 +536,10 @@ test "names that look the same are refused" with scenarios {
   with_tool(() => {
     write_file(
       "twins",
-      each(
-        `{"council_seats": 3, "parties": ["Pine", "Birch", "Pine\u200b"], "districts": [`
-          + `{"name": "Parish", "seats": 3, `
-          + `"stations": [{"Pine": 100, "Birch": 250, "Pine\u200b": 200}]}]}`,
-        `{"council_seats": 2, "parties": ["Pine", "Birch"], "districts": [`
-          + `{"name": "Old Town", "seats": 1, "stations": [{"Pine": 90, "Birch": 10}]}, `
-          + `{"name": "Old\u00a0Town", "seats": 1, "stations": [{"Pine": 90, "Birch": 10}]}]}`,
-        town.replace("Pine", "Eesti 200").replace("Oak", "Eesti\u{a0}200"),
-      ),
+      text_of("town.json").replace("Pine", "Eesti 200").replace("Oak", "Eesti\u{a0}200"),
     )
-
-    refused = run_command("{each("allocate", "compare")} rules twins")
+    file = each("twin-parties.json", "twin-districts.json", "twins")
+    refused = run_command("{each("allocate", "compare")} estonia.json {file}")
     expect refused.exit_code == 2 and refused.stdout == ""
     expect refused.stderr.ends_with(" is used twice\n")
   })
@@ -618,29 +547,27 @@ test "names that look the same are refused" with scenarios {
 
 test "an odd space or an invisible character is accepted in a name with no twin" with scenarios {
   with_tool(() => {
-    write_file(
-      "odd",
-      `{"council_seats": 10, "parties": ["Valimis\u00adliit", "Eesti\u00a0200", "Põld", "Pold"], `
-        + `"districts": [{"name": "Parish", "seats": 10, "stations": [`
-        + `{"Valimis\u00adliit": 410, "Eesti\u00a0200": 305, "Põld": 190, "Pold": 95}]}]}`,
-    )
-
-    expect run_command("compare rules odd")
+    expect run_command("compare estonia.json odd-names.json")
       == CommandResult { stdout: "Every award agrees, for 10 seats.\n" }
   })
 }
 
 test "stations, decisions and the order have to spell such a name exactly" with scenarios {
   with_tool(() => {
-    write_file("odd", harbour.replace(`"Birch",`, `"Birch\u200b",`))
-    expect run_command("allocate d-hondt odd")
+    write_file("odd", text_of("harbour.json").replace(`"Birch",`, `"Birch\u200b",`))
+    expect run_command("allocate d-hondt.json odd")
       == refusal(`odd: "Harbour" has votes for Birch, which isn't in "parties"`)
 
-    for (name, decisions) in [("Birch", lots), ("Birch", order), ("Harbour", lots)] {
+    for (name, file) in [
+      ("Birch", "lots.json"),
+      ("Birch", "order.json"),
+      ("Harbour", "lots.json"),
+    ] {
+      decisions = text_of(file)
       odd = "{name}\u{200b}"
-      write_file("odd", harbour.replace(name, odd))
-      expect run_decided("allocate d-hondt odd", decisions).exit_code == 2
-      expect run_decided("allocate d-hondt odd", decisions.replace(name, odd)).exit_code == 0
+      write_file("odd", text_of("harbour.json").replace(name, odd))
+      expect run_decided("allocate d-hondt.json odd", decisions).exit_code == 2
+      expect run_decided("allocate d-hondt.json odd", decisions.replace(name, odd)).exit_code == 0
     }
   })
 }
@@ -667,10 +594,10 @@ Dying is Older {
 test "any command exits with 3 and no report, whichever call the older module dies in"
     with scenarios {
   (command, calls) = each(
-    ("allocate rules town", 1),
-    ("compare rules town", 2),
-    ("invent rules --count 3", 6),
-    ("near-ties rules --seats 1 --votes 1", 4),
+    ("allocate estonia.json town.json", 1),
+    ("compare estonia.json town.json", 2),
+    ("invent estonia.json --count 3", 6),
+    ("near-ties estonia.json --seats 1 --votes 1", 4),
   )
 
   sim.allow_panics(1)

@@ -21,7 +21,7 @@ expect_text() {
 }
 
 expect_exit 0 allocate "$examples/estonia.json" "$examples/town.json"
-diff "$tests/town-seats.txt" out
+diff "$tests/files/town-seats.txt" out
 
 expect_exit 2 allocate "$examples/estonia.json" missing
 expect_text err 'no such file or folder'

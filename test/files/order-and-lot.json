@@ -1,0 +1,6 @@
+{
+  "order": ["Birch", "Oak", "Pine"],
+  "districts": {
+    "Harbour": { "tied": ["Pine", "Birch"], "winners": ["Birch"] }
+  }
+}

@@ -1,0 +1,4 @@
+{
+  "districts": { "Harbour": { "tied": ["Pine", "Birch"], "winners": ["Pine"] } },
+  "compensation": { "tied": ["Oak", "Birch"], "winners": ["Birch"] }
+}

@@ -1,0 +1,5 @@
+{
+  "districts": {
+    "Harbour": { "tied": ["Rowan", "Pine", "Oak", "Birch"], "winners": ["Rowan", "Birch", "Oak"] }
+  }
+}

@@ -1,0 +1,5 @@
+{
+  "districts": {
+    "Harbour": { "tied": ["Pine", "Birch", "Oak", "Rowan"], "winners": ["Oak", "Pine", "Birch"] }
+  }
+}
