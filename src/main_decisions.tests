@@ -2,58 +2,38 @@
 import server/scenarios { run_command }
 import ./commands { refusal, run_decided, text_of, with_tool }
 
-test "a district's decision lets compensation go on, to a tie of its own" with scenarios {
-  with_tool(() => {
-    decisions = `{"districts": {"Harbour": {"tied": ["Pine", "Birch"], "winners": ["Birch"]}}}`
-    counted = run_decided("allocate d-hondt.json harbour.json", decisions)
-    expect counted.exit_code == 1 and counted.stdout == """
-      District Harbour: 3 seats, quota 200
-        1-2: Birch (300 / 200 - 0), Pine (300 / 200 - 0)
-        3: DECIDED for Birch, in a tie between Birch (300 / 200 - 1), Pine (300 / 200 - 1)
+// Returns the report of harbour.json as lots.json decides it, with some of its parts replaced.
+fn harbour_report_with(changes: [(Str, Str)]) -> Text {
+  var report = text_of("harbour-seats.txt")
+  for (part, replacement) in changes {
+    expect report.count(part) == 1
+    report = report.replace(part, replacement)
+  }
 
-      District Hill: 2 seats, quota 200
-        1: Oak (240 / 200 - 0)
-        2: Pine (100 / 200 - 0)
-
-      Compensation: 2 seats
-        1: Pine (400 / 3)
-        2: TIE between Birch (360 / 3), Oak (240 / 2)
-
-      Party  Votes  District  Compensation  Seats
-      Pine     400         2             1      3
-      Birch    360         2             0      2
-      Oak      240         1             0      1
-
-      7 seats: 6 awarded (1 by tie decision), 1 awaiting a tie decision
-
-      """
-  })
+  report
 }
 
 test "allocate exits with 0 once every tie is decided" with scenarios {
   with_tool(() => {
     counted = run_command("allocate d-hondt.json harbour.json --decisions lots.json")
-    expect counted.exit_code == 0 and counted.stdout == """
-      District Harbour: 3 seats, quota 200
-        1-2: Birch (300 / 200 - 0), Pine (300 / 200 - 0)
-        3: DECIDED for Birch, in a tie between Birch (300 / 200 - 1), Pine (300 / 200 - 1)
+    expect counted.exit_code == 0 and counted.stdout == text_of("harbour-seats.txt")
+  })
+}
 
-      District Hill: 2 seats, quota 200
-        1: Oak (240 / 200 - 0)
-        2: Pine (100 / 200 - 0)
+test "a district's decision lets compensation go on, to a tie of its own" with scenarios {
+  with_tool(() => {
+    decisions = `{"districts": {"Harbour": {"tied": ["Pine", "Birch"], "winners": ["Birch"]}}}`
+    counted = run_decided("allocate d-hondt.json harbour.json", decisions)
+    expected = harbour_report_with([
+      ("DECIDED for Oak, in a tie between", "TIE between"),
+      (
+        "Oak      240         1             1      2",
+        "Oak      240         1             0      1",
+      ),
+      ("7 awarded (2 by tie decision), 0 awaiting", "6 awarded (1 by tie decision), 1 awaiting"),
+    ])
 
-      Compensation: 2 seats
-        1: Pine (400 / 3)
-        2: DECIDED for Oak, in a tie between Birch (360 / 3), Oak (240 / 2)
-
-      Party  Votes  District  Compensation  Seats
-      Pine     400         2             1      3
-      Birch    360         2             0      2
-      Oak      240         1             1      2
-
-      7 seats: 7 awarded (2 by tie decision), 0 awaiting a tie decision
-
-      """
+    expect counted.exit_code == 1 and counted.stdout == expected
   })
 }
 
@@ -181,27 +161,20 @@ test "a drawn order finishes the count in one run, just as its decisions would" 
 test "a party that the order leaves out loses to those that it lists" with scenarios {
   with_tool(() => {
     counted = run_decided("allocate d-hondt.json harbour.json", `{"order": ["Pine", "Oak"]}`)
-    expect counted.exit_code == 0 and counted.stdout == """
-      District Harbour: 3 seats, quota 200
-        1-2: Birch (300 / 200 - 0), Pine (300 / 200 - 0)
-        3: DECIDED for Pine, in a tie between Birch (300 / 200 - 1), Pine (300 / 200 - 1)
+    expected = harbour_report_with([
+      ("DECIDED for Birch", "DECIDED for Pine"),
+      ("1: Pine (400 / 3)", "1: Birch (360 / 2)"),
+      (
+        "Pine     400         2             1      3",
+        "Pine     400         3             0      3",
+      ),
+      (
+        "Birch    360         2             0      2",
+        "Birch    360         1             1      2",
+      ),
+    ])
 
-      District Hill: 2 seats, quota 200
-        1: Oak (240 / 200 - 0)
-        2: Pine (100 / 200 - 0)
-
-      Compensation: 2 seats
-        1: Birch (360 / 2)
-        2: DECIDED for Oak, in a tie between Birch (360 / 3), Oak (240 / 2)
-
-      Party  Votes  District  Compensation  Seats
-      Pine     400         3             0      3
-      Birch    360         1             1      2
-      Oak      240         1             1      2
-
-      7 seats: 7 awarded (2 by tie decision), 0 awaiting a tie decision
-
-      """
+    expect counted.exit_code == 0 and counted.stdout == expected
   })
 }
 
