@@ -64,6 +64,32 @@ test "a decision's seats share a line, and another district's tie may stay open"
   })
 }
 
+test "Oak comes before Oak & Ash in a decided tie, and after it in other lists" with scenarios {
+  with_tool(() => {
+    decisions = `{"districts": {"Harbour": {"tied": ["Oak & Ash", "Oak"], "winners": ["Oak"]}}}`
+    counted = run_decided("allocate d-hondt.json oak-and-ash.json", decisions)
+    expect counted.exit_code == 1 and counted.stdout == """
+      District Harbour: 3 seats, quota 200
+        1-2: Oak & Ash (300 / 200 - 0), Oak (300 / 200 - 0)
+        3: DECIDED for Oak, in a tie between Oak (300 / 200 - 1), Oak & Ash (300 / 200 - 1)
+
+      District Hill: 3 seats, quota 100
+        1-2: Oak & Ash (150 / 100 - 0), Oak (150 / 100 - 0)
+        3: TIE between Oak & Ash (150 / 100 - 1), Oak (150 / 100 - 1)
+
+      Compensation: 1 seat
+        1: WAITING for a district tie, with the lead held by Oak & Ash (450 / 3)
+
+      Party      Votes  District  Compensation  Seats
+      Oak          450         3             0      3
+      Oak & Ash    450         2             0      2
+
+      7 seats: 5 awarded (1 by tie decision), 2 awaiting a tie decision
+
+      """
+  })
+}
+
 test "a decision that can't be used is refused, with its round and the reason" with scenarios {
   with_tool(() => {
     command = each("allocate d-hondt.json harbour.json", "compare d-hondt.json harbour.json")
@@ -183,6 +209,26 @@ test "a tie between parties that the order leaves out stays open" with scenarios
     command = each("allocate d-hondt.json harbour.json", "compare d-hondt.json harbour.json")
     counted = run_decided(command, each(`{"order": ["Oak"]}`, `{"order": []}`))
     expect counted.exit_code == 1 and counted == run_command(command)
+  })
+}
+
+test "a tie that the order can't fill stays open even for the party that it lists" with scenarios {
+  with_tool(() => {
+    counted = run_decided("allocate d-hondt.json three-way-tie.json", `{"order": ["Oak"]}`)
+    expect counted.exit_code == 1 and counted.stdout == """
+      District Parish: 2 seats, quota 150
+        1-2: TIE between Birch (100 / 150 - 0), Oak (100 / 150 - 0), Pine (100 / 150 - 0)
+
+      Compensation: 0 seats
+
+      Party  Votes  District  Compensation  Seats
+      Pine     100         0             0      0
+      Birch    100         0             0      0
+      Oak      100         0             0      0
+
+      2 seats: 0 awarded, 2 awaiting a tie decision
+
+      """
   })
 }
 
