@@ -29,7 +29,7 @@ pub NobodyQualifies is Shown {
 pub fn Allocation.seats_awarded(self) -> Seats {
   claim result == awarded_in(self)
 
-  @districts.sum(round => round.awards.size) + @compensation.awards.size
+  @districts.sum(round => round.seats_awarded()) + @compensation.seats_awarded()
 }
 
 pub fn Allocation.seats_waiting(self) -> Seats {
@@ -45,18 +45,18 @@ pub fn Allocation.seats_decided(self) -> Seats {
 
 // Returns the seats that are neither awarded nor waiting, since no party may have them.
 pub fn Allocation.seats_unfilled(self) -> Int {
-  @compensation.contest.seats - @compensation.awards.size - @compensation.seats_waiting()
+  @compensation.contest.seats - @compensation.seats_awarded() - @compensation.seats_waiting()
 }
 
 pub fn Allocation.district_seats_won(self, party: Party) -> Seats { seats_won(@districts, party) }
 
 spec fn awarded_in(allocation: Allocation) -> Int {
-  allocation.districts.sum(round => round.awards.size) + allocation.compensation.awards.size
+  allocation.districts.sum(round => round.awards().size) + allocation.compensation.awards().size
 }
 
 pub spec fn waiting_in(allocation: Allocation) -> Int {
-  allocation.districts.sum(round => round.waiting?.seats else 0)
-    + (allocation.compensation.waiting?.seats else 0)
+  allocation.districts.sum(round => round.waiting()?.seats else 0)
+    + (allocation.compensation.waiting()?.seats else 0)
 }
 
 spec fn votes_of(party: Party, totals: Totals) -> Int {
@@ -117,6 +117,10 @@ spec fn is_contest_of(
     }
 }
 
+spec fn waits_on(round: Round, party: Party) -> Bool {
+  round.waiting() is some(tie) and any leader in tie.leaders { leader.party == party }
+}
+
 // A party enters compensation with its overall votes, and the district seats that it won.
 spec fn is_compensation_after(
   districts: [Round],
@@ -130,11 +134,10 @@ spec fn is_compensation_after(
     and every entrant in contest.entrants {
       entrant.votes == votes_of(entrant.party, totals)
         and entrant.held == districts.sum(
-          round => round.awards.count(award => award.winner.party == entrant.party)
+          round => round.awards().count(award => award.winner.party == entrant.party)
         )
-        and contest.undecided.has(entrant.party) == any round in districts {
-          round.waiting is some(tie) and any leader in tie.leaders { leader.party == entrant.party }
-        }
+        and contest.undecided.has(entrant.party)
+          == any round in districts { waits_on(round, entrant.party) }
     }
 }
 
@@ -150,8 +153,8 @@ pub spec fn Allocation.follows(self, rules: Rules, totals: Totals) -> Bool {
     and is_compensation_after(@districts, @compensation.contest, rules, totals)
     and @compensation.contest.seats
       == totals.council_seats
-        - @districts.sum(round => round.awards.size)
-        - @districts.sum(round => round.waiting?.seats else 0)
+        - @districts.sum(round => round.awards().size)
+        - @districts.sum(round => round.waiting()?.seats else 0)
 }
 
 spec fn is_decided_by(round: Round, decision: Decision?, order: [Text], totals: Totals) -> Bool {
@@ -245,7 +248,7 @@ pub fn hold_rounds(
     result.compensation.stems_from(Round.fill(result.compensation.contest))
       and result.compensation.contest.entrants.map(entrant => entrant.party)
         == qualified(totals, rules.thresholds.compensation)
-      and (if every round in result.districts { round.waiting is none } {
+      and (if every round in result.districts { round.waiting() is none } {
         result.compensation.contest.undecided.is_empty()
       })
   }
@@ -281,7 +284,7 @@ pub fn hold_rounds(
   }
 
   remaining = totals.council_seats
-    - districts.sum(round => round.awards.size)
+    - districts.sum(round => round.seats_awarded())
     - districts.sum(round => round.seats_waiting())
 
   // A party skips one divisor for each seat that it won in a district.
@@ -290,7 +293,7 @@ pub fn hold_rounds(
     Entrant { party, votes: totals.votes_for(party), held: seats_won(districts, party) }
   })
 
-  undecided = parties.filter(party => districts.any(round => round.is_tied(party)))
+  undecided = parties.filter(party => districts.any(round => round.keeps_waiting(party)))
   contest = Contest { seats: remaining, entrants, method: :divisors(rules.divisors), undecided }
   compensation = decide(Round.fill(contest), decisions.compensation, order, none, totals)
   prove every at, round in districts {
@@ -314,9 +317,9 @@ spec fn wins(awards: [Award], party: Party) -> Int {
 pub spec fn Allocation.keeps_seats(self, party: Party, before: Allocation) -> Bool {
   @districts.size == before.districts.size
     and (every at, round in @districts {
-      wins(round.awards, party) >= wins(before.districts[at].awards, party)
+      wins(round.awards(), party) >= wins(before.districts[at].awards(), party)
     })
-    and wins(@compensation.awards, party) >= wins(before.compensation.awards, party)
+    and wins(@compensation.awards(), party) >= wins(before.compensation.awards(), party)
 }
 
 // No decision takes back a seat that was awarded without it, in any round.
@@ -357,7 +360,7 @@ pub proof fn full_order_leaves_no_tie(
   require every name in totals.parties { decisions.order.has(name) }
   claim waiting_in(allocation) == 0
 
-  prove every at, round in allocation.districts { round.waiting is none } by {
+  prove every at, round in allocation.districts { round.waiting() is none } by {
     made = decisions.districts.get(totals.districts[at].name)
     nothing_waits(round, made, decisions.order, rules.thresholds.district, totals)
   }
@@ -389,7 +392,7 @@ fn decide(
   district: Str?,
   totals: Totals,
 ) -> Round {
-  proved require round.decided is none
+  proved require not round.is_decided()
   claim fails
     == (decision is some(made)
       and not (made.fits(round, totals.parties)
@@ -397,7 +400,8 @@ fn decide(
   claim if succeeds {
     is_decided_by(result, decision, order.names, totals)
       and result.stems_from(round)
-      and result.awards.size + result.seats_waiting() == round.awards.size + round.seats_waiting()
+      and result.awards().size + result.seats_waiting()
+        == round.awards().size + round.seats_waiting()
   }
 
   made = decision else return order.apply(round, totals.parties)
@@ -429,9 +433,9 @@ fn qualified(totals: Totals, threshold: Share) -> List<Party> {
 
 fn district_round(rules: Rules, district: DistrictTotals, parties: [Party]) -> Round {
   proved require parties.all_distinct(party => party)
-  claim result.awards.size + result.seats_waiting() <= district.seats
+  claim result.awards().size + result.seats_waiting() <= district.seats
   claim result.contest.seats == district.seats and result.contest.undecided.is_empty()
-  claim is_method_of(district, result.contest.method, rules) and result.decided is none
+  claim is_method_of(district, result.contest.method, rules) and not result.is_decided()
   claim result.contest.entrants.map(entrant => entrant.party) == parties
   claim every entrant in result.contest.entrants {
     district.votes.get(entrant.party) == entrant.votes and entrant.held == 0

@@ -4,12 +4,10 @@ import ./model { Outcome }
 import ./round { Waiting }
 import ./samples { Few, OneToFour, Small, decision, draw_lots, draw_order, estonia, totals_of }
 
-fn winners(round: Round) -> List<Party> { round.awards.map(award => award.winner.party) }
-
 test "seats that the districts leave go to compensation, where district seats skip divisors" {
   allocation = allocate(estonia(), totals_of(6, [(4, [450, 340, 170, 40])]))
-  expect winners(allocation.districts[0]) == [0, 1, 0]
-  expect winners(allocation.compensation) == [1, 2, 0]
+  expect allocation.districts[0].winners() == [0, 1, 0]
+  expect allocation.compensation.winners() == [1, 2, 0]
 }
 
 test "a party on the threshold takes part, and one a vote below it doesn't" {
@@ -30,19 +28,21 @@ test "each round has its own threshold" {
 test "a district's own quota takes the place of the formula" {
   var totals = totals_of(4, [(4, [600, 400])])
   totals.districts[0].quota = election.OwnQuota { votes: Fraction.whole(500) }
-  expect winners(allocate(estonia(), totals).districts[0]) == [0, 1]
+  expect allocate(estonia(), totals).districts[0].winners() == [0, 1]
 }
 
 test "a district with no votes passes its seats on" {
   allocation = allocate(estonia(), totals_of(3, [(2, [0, 0]), (1, [9, 1])]))
-  expect allocation.districts[0].awards.is_empty() and winners(allocation.compensation) == [0, 0]
+  expect allocation.districts[0].all_awards().is_empty()
+    and allocation.compensation.winners() == [0, 0]
 }
 
 test "a district tie holds up only the compensation seats that may depend on it" {
   totals = totals_of(6, [(3, [75, 75, 75, 75, 0]), (0, [0, 0, 0, 0, 160])])
   allocation = allocate(estonia(), totals)
   expect allocation.districts[0].seats_waiting() == 3
-  expect winners(allocation.compensation) == [4, 4] and allocation.compensation.seats_waiting() == 1
+  expect allocation.compensation.winners() == [4, 4]
+    and allocation.compensation.seats_waiting() == 1
 }
 
 test "an election is refused if seats remain and nobody may have them" {
@@ -55,7 +55,7 @@ test "an election is refused if seats remain and nobody may have them" {
 
 test "one vote in the largest possible election decides a seat" {
   half = Int.max_value() / 2
-  expect winners(allocate(estonia(), totals_of(1, [(1, [half, half + 1])])).compensation) == [1]
+  expect allocate(estonia(), totals_of(1, [(1, [half, half + 1])])).compensation.winners() == [1]
   expect allocate(estonia(), totals_of(1, [(1, [half, half])])).seats_waiting() == 1
 }
 
@@ -68,14 +68,14 @@ fn for_district(name: Str, made: Decision) -> Decisions {
 test "a district tie's winners skip a divisor, so its loser leads in compensation" {
   totals = totals_of(4, [(3, [75, 75, 75, 75])])
   allocation = allocate(estonia(), totals, for_district("1", decision("ABCD", "ABD")))
-  expect winners(allocation.districts[0]) == [0, 1, 3] and winners(allocation.compensation) == [2]
+  expect allocation.districts[0].winners() == [0, 1, 3] and allocation.compensation.winners() == [2]
   expect allocation.seats_decided() == 3 and allocation.seats_waiting() == 0
 }
 
 test "a compensation tie can be decided while other parties' district tie is open" {
   totals = totals_of(4, [(3, [75, 75, 75, 75, 0, 0]), (0, [0, 0, 0, 0, 100, 100])])
   allocation = allocate(estonia(), totals, Decisions { compensation: decision("EF", "F") })
-  expect winners(allocation.compensation) == [5] and allocation.seats_waiting() == 3
+  expect allocation.compensation.winners() == [5] and allocation.seats_waiting() == 3
 }
 
 test "a party below the threshold gets no compensation seat by winning a district tie" {
@@ -83,7 +83,7 @@ test "a party below the threshold gets no compensation seat by winning a distric
   rules.thresholds.district = Fraction.whole(0)
   totals = totals_of(50, [(3, [1, 1, 1, 1]), (0, [0, 0, 0, 99])])
   allocation = allocate(rules, totals, for_district("1", decision("ABCD", "ABC")))
-  expect winners(allocation.compensation) == List.filled(47, 3)
+  expect allocation.compensation.winners() == List.filled(47, 3)
 }
 
 test "a decision that doesn't fit is refused, with its round" {
@@ -106,8 +106,8 @@ test "a decision that doesn't fit is refused, with its round" {
 
 fn outcome_of(round: Round) -> Outcome {
   Outcome {
-    won: round.awards.map(award => (Int(award.rank), award.winner.party)).sorted(),
-    tied: round.waiting?.leaders.map(leader => leader.party) else [],
+    won: round.all_awards().map(award => (Int(award.rank), award.winner.party)).sorted(),
+    tied: if round.ending is :waiting(tie) { tie.leaders.map(leader => leader.party) } else { [] },
     tied_seats: round.seats_waiting(),
   }
 }
@@ -148,7 +148,7 @@ test "every award matches the model's, however the district ties are decided" (s
   found = outcome_of(allocation.compensation)
   for held in holdings {
     expected = model.compensation(rules, totals, held)
-    if allocation.compensation.waiting is some(Waiting { cause: :earlier_tie, .. }) {
+    if allocation.compensation.ending is :waiting(Waiting { cause: :earlier_tie, .. }) {
       expect holdings.size > 1 and expected.won.first_items(found.won.size) == found.won
     } else {
       expect found == expected
@@ -181,7 +181,7 @@ test "as decisions arrive, awards match the model's, and none is taken back" (
     holdings = possible_holdings(districts, totals.parties.size)
     for held in holdings {
       expected = model.compensation(rules, totals, held)
-      if allocation.compensation.waiting?.cause == :earlier_tie {
+      if allocation.compensation.ending is :waiting(Waiting { cause: :earlier_tie, .. }) {
         expect holdings.size > 1 and expected.won.first_items(found.won.size) == found.won
       } else {
         expect found == after_decision(expected, decisions.compensation, totals)
@@ -190,7 +190,7 @@ test "as decisions arrive, awards match the model's, and none is taken back" (
 
     rounds = allocation.districts + [allocation.compensation]
     for at, earlier in before.districts + [before.compensation] {
-      expect rounds[at].awards.first_items(earlier.awards.size) == earlier.awards
+      expect rounds[at].all_awards().first_items(earlier.seats_awarded()) == earlier.all_awards()
     }
 
     expect allocation.seats_awarded() + allocation.seats_waiting() == totals.council_seats
@@ -217,7 +217,7 @@ test "as an order grows, awards match the model's, and none is taken back" (
     holdings = possible_holdings(districts, totals.parties.size)
     for held in holdings {
       expected = model.compensation(rules, totals, held)
-      if allocation.compensation.waiting?.cause == :earlier_tie {
+      if allocation.compensation.ending is :waiting(Waiting { cause: :earlier_tie, .. }) {
         expect holdings.size > 1 and expected.won.first_items(found.won.size) == found.won
       } else {
         expect found == expected.after_order(order)
@@ -226,7 +226,7 @@ test "as an order grows, awards match the model's, and none is taken back" (
 
     rounds = allocation.districts + [allocation.compensation]
     for at, earlier in before.districts + [before.compensation] {
-      expect rounds[at].awards.first_items(earlier.awards.size) == earlier.awards
+      expect rounds[at].all_awards().first_items(earlier.seats_awarded()) == earlier.all_awards()
     }
 
     expect allocation.seats_awarded() + allocation.seats_waiting() == totals.council_seats
@@ -268,7 +268,7 @@ test "decisions are refused just when the model's order rules one out" (
     (before, after) = (hold_rounds(rules, totals, decisions), hold_rounds(rules, totals, both))
     rounds = after.districts + [after.compensation]
     for at, earlier in before.districts + [before.compensation] {
-      expect rounds[at].awards.first_items(earlier.awards.size) == earlier.awards
+      expect rounds[at].all_awards().first_items(earlier.seats_awarded()) == earlier.all_awards()
     }
   }
 }

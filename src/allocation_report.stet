@@ -2,7 +2,7 @@
 import unicode { Align }
 import ./allocation { Allocation }
 import ./figure { Figure }
-import ./round { Entrant, Round }
+import ./round { DecidedTie, Entrant, Round }
 import ./totals { Totals }
 
 pub fn write(allocation: Allocation, totals: Totals) -> Text {
@@ -15,7 +15,7 @@ pub fn write(allocation: Allocation, totals: Totals) -> Text {
   }
 
   last = allocation.compensation
-  heading = "Compensation: {seat_count(last.awards.size + last.seats_waiting())}"
+  heading = "Compensation: {seat_count(last.seats_awarded() + last.seats_waiting())}"
   sections.push("{heading}\n{round_lines(last, totals)}")
   sections.push(party_table(allocation, totals))
   decided = allocation.seats_decided()
@@ -46,10 +46,9 @@ pub data DecidedLists { tied: Text, winners: Text }
 
 // Both lists are sorted by the names alone. `entrant_list` sorts the figures along with them, which
 // puts "Oak & Ash" before "Oak", so it could disagree with the list of winners.
-pub fn decided_lists(round: Round, totals: Totals) -> DecidedLists? {
-  tie = try round.decided
+pub fn decided_lists(tie: DecidedTie, round: Round, totals: Totals) -> DecidedLists {
   tied = tie.leaders.sorted_by(leader => totals.parties[leader.party][..])
-  winners = round.awards.last_items(tie.seats).map(award => totals.parties[award.winner.party])
+  winners = tie.winners.map(winner => totals.parties[winner.party])
   DecidedLists {
     tied: tied.map(leader => with_figure(leader, round, totals)).join(", "),
     winners: winners.sorted().join(", "),
@@ -59,25 +58,27 @@ pub fn decided_lists(round: Round, totals: Totals) -> DecidedLists? {
 // Parties that win together share a line, since neither comes before the other.
 fn round_lines(round: Round, totals: Totals) -> Text {
   var lines = ""
-  earned = round.awards.size - round.seats_decided()
-  for awards in round.awards[..earned].chunks_by(award => award.rank) {
+  for awards in round.earned.chunks_by(award => award.rank) {
     winners = entrant_list(awards.map(award => award.winner), round, totals)
     lines.add("  {seat_numbers(awards[0].rank, awards.size)}: {winners}\n")
   }
 
-  if decided_lists(round, totals) is some(lists) {
-    seats = seat_numbers(earned, round.seats_decided())
-    lines.add("  {seats}: DECIDED for {lists.winners}, in a tie between {lists.tied}\n")
-  }
+  match round.ending {
+    :complete => {}
+    :waiting(waiting) => {
+      cause = match waiting.cause {
+        :tie => "TIE between"
+        :earlier_tie => "WAITING for a district tie, with the lead held by"
+      }
 
-  if round.waiting is some(waiting) {
-    cause = match waiting.cause {
-      :tie => "TIE between"
-      :earlier_tie => "WAITING for a district tie, with the lead held by"
+      leaders = entrant_list(waiting.leaders, round, totals)
+      lines.add("  {seat_numbers(round.earned.size, waiting.seats)}: {cause} {leaders}\n")
     }
-
-    leaders = entrant_list(waiting.leaders, round, totals)
-    lines.add("  {seat_numbers(round.awards.size, waiting.seats)}: {cause} {leaders}\n")
+    :decided(tie) => {
+      lists = decided_lists(tie, round, totals)
+      seats = seat_numbers(round.earned.size, tie.winners.size)
+      lines.add("  {seats}: DECIDED for {lists.winners}, in a tie between {lists.tied}\n")
+    }
   }
 
   lines

@@ -72,23 +72,23 @@ pub spec fn Audit.agrees(self) -> Bool { every_award_agrees(@exact, @older) }
 // The party's seats from the older module, less its exact awards.
 spec fn Audit.surplus(self, party: Party) -> Int {
   @older.all_awards().count(award => award.party == party)
-    - @exact.districts.sum(round => round.awards.count(award => award.winner.party == party))
-    - @exact.compensation.awards.count(award => award.winner.party == party)
+    - @exact.districts.sum(round => round.awards().count(award => award.winner.party == party))
+    - @exact.compensation.awards().count(award => award.winner.party == party)
 }
 
 spec fn Audit.has_same_seats(self, party: Party) -> Bool { @surplus(party) == 0 }
 
 // Whether the older module gave this seat to one of the parties that tie for it.
 spec fn settles_tie(seat: Int, round: Round, older: [OlderAward]) -> Bool {
-  seat == round.awards.size
-    and round.waiting is some(tie)
+  seat == round.awards().size
+    and round.waiting() is some(tie)
     and older.get(seat) is some(given)
     and any leader in tie.leaders { leader.party == given.party }
 }
 
 // Whether the older module gave this decided seat to a party that lost the tie.
 spec fn defies_decision(seat: Int, round: Round, older: [OlderAward]) -> Bool {
-  round.earned().size <= seat < round.awards.size
+  round.earned.size <= seat < round.awards().size
     and older.get(seat) is some(given)
     and round.has_loser(given.party)
 }
@@ -130,7 +130,10 @@ pub fn Audit.verdict(self) -> Verdict {
   difference = @difference else return :agrees
   round = @exact_round(difference)
   if @older_awards(difference).get(difference.seat) is some(given) {
-    if difference.seat == round.awards.size and round.is_tied(given.party) { return :settled_tie }
+    if difference.seat == round.seats_awarded() and round.keeps_waiting(given.party) {
+      return :settled_tie
+    }
+
     if round.is_decided_against(given.party, difference.seat) { return :against_decision }
   }
 
@@ -174,11 +177,11 @@ fn Audit.older_line(self, difference: Difference) -> Text {
 
 fn Audit.exact_line(self, difference: Difference) -> Text {
   round = @exact_round(difference)
-  if round.awards.get(difference.seat) is some(due) {
+  awards = round.all_awards()
+  if awards.get(difference.seat) is some(due) {
     // Of the parties that win together here, leave out those that the older module has served.
     served = @older_awards(difference)[due.rank..difference.seat].map(award => award.party)
-    unserved =
-      round.awards.filter(award => award.rank == due.rank and not served.has(award.winner.party))
+    unserved = awards.filter(award => award.rank == due.rank and not served.has(award.winner.party))
     return entrant_list(unserved.map(award => award.winner), round, @totals)
   }
 
@@ -186,7 +189,7 @@ fn Audit.exact_line(self, difference: Difference) -> Text {
 }
 
 fn Audit.waiting_line(self, round: Round) -> Text? {
-  waiting = try round.waiting
+  :waiting(waiting) = round.ending else return none
   seats = seat_count(waiting.seats)
   match waiting.cause {
     :tie => "a tie for {seats} between {entrant_list(waiting.leaders, round, @totals)}"
@@ -195,8 +198,9 @@ fn Audit.waiting_line(self, round: Round) -> Text? {
 }
 
 fn Audit.decided_line(self, round: Round) -> Text? {
-  lists = try decided_lists(round, @totals)
-  "a tie for {seat_count(round.seats_decided())} between {lists.tied}, decided for {lists.winners}"
+  :decided(tie) = round.ending else return none
+  lists = decided_lists(tie, round, @totals)
+  "a tie for {seat_count(tie.winners.size)} between {lists.tied}, decided for {lists.winners}"
 }
 
 // Has a line for each decided tie, and for each round whose last seats aren't awarded, unless
@@ -206,7 +210,7 @@ fn Audit.also_lines(self) -> Text {
   for at, round in @exact.districts + [@exact.compensation] {
     district: Size? = if at < @exact.districts.size { at } else { none }
     if @decided_line(round) is some(line) { lines.push("in {@place(district)}, {line}") }
-    if @difference == (Difference { district, seat: round.awards.size }) { continue }
+    if @difference == (Difference { district, seat: round.seats_awarded() }) { continue }
     if @waiting_line(round) is some(line) { lines.push("in {@place(district)}, {line}") }
   }
 

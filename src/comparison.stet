@@ -11,28 +11,28 @@ import ./round { Award, Round, ranks_never_fall }
 pub data Difference { district: Size?, seat: Size }
 
 spec fn has_same_winners(round: Round, older: [OlderAward]) -> Bool {
-  round.waiting is none
+  round.waiting() is none
     and is_permutation(
       older.map(award => award.party),
-      round.awards.map(award => award.winner.party),
+      round.awards().map(award => award.winner.party),
     )
 }
 
 // An older award agrees if its party is still due a seat by then. Parties that win together share
 // a rank, so they're all due at once. After the last exact award, nothing may be given or waiting.
 pub spec fn agrees_at(seat: Int, round: Round, older: [OlderAward]) -> Bool {
-  due = round.awards.get(seat) else return round.waiting is none and older.size <= seat
+  due = round.awards().get(seat) else return round.waiting() is none and older.size <= seat
   given = older.get(seat) else return false
   older[..seat].count(award => award.party == given.party)
-    < round.awards.count(award => award.winner.party == given.party and award.rank <= due.rank)
+    < round.awards().count(award => award.winner.party == given.party and award.rank <= due.rank)
 }
 
 pub spec fn round_agrees(round: Round, older: [OlderAward]) -> Bool {
-  every seat in 0..=round.awards.size { agrees_at(seat, round, older) }
+  every seat in 0..=round.awards().size { agrees_at(seat, round, older) }
 }
 
 pub spec fn first_differs_at(seat: Int, round: Round, older: [OlderAward]) -> Bool {
-  seat <= round.awards.size
+  seat <= round.awards().size
     and not agrees_at(seat, round, older)
     and every earlier in 0..seat { agrees_at(earlier, round, older) }
 }
@@ -60,9 +60,9 @@ pub spec fn Difference.is_first(self, exact: Allocation, older: OlderAllocation)
 }
 
 spec fn is_copy_of(round: Round, older: [OlderAward]) -> Bool {
-  round.waiting is none
-    and older.size == round.awards.size
-    and every seat, award in round.awards { older[seat].party == award.winner.party }
+  round.waiting() is none
+    and older.size == round.awards().size
+    and every seat, award in round.awards() { older[seat].party == award.winner.party }
 }
 
 pub fn first_difference(exact: Allocation, older: OlderAllocation) -> Difference? {
@@ -101,28 +101,30 @@ fn first_mismatch(round: Round, older: [OlderAward]) -> Size? {
     first_differs_at(seat, round, older) and not is_copy_of(round, older)
   }
 
+  awards = round.all_awards()
+
   // This is put into the older module's order, as far as the two agree.
-  var winners = round.awards.map(award => award.winner.party)
-  spec var reordered = round.awards
+  var winners = awards.map(award => award.winner.party)
+  spec var reordered = round.awards()
   proof ranks_never_fall(round)
-  for seat, award in round.awards {
+  for seat, award in awards {
     // The swaps below only move a winner within its rank.
     invariant is_reordering(reordered, winners, round)
     invariant every done in 0..seat { agrees_at(done, round, older) }
     invariant if is_copy_of(round, older) {
-      every at, each in round.awards { winners[at] == each.winner.party }
+      every at, each in round.awards() { winners[at] == each.winner.party }
     }
 
-    invariant is_permutation(winners, round.awards.map(each => each.winner.party))
+    invariant is_permutation(winners, round.awards().map(each => each.winner.party))
     invariant seat <= older.size and every done in 0..seat { winners[done] == older[done].party }
 
     given = older.get(seat) else return seat
     proof agrees_if_still_due(seat, round, older, reordered, winners)
     offset = winners[seat..].find(given.party) else return seat
-    if round.awards[seat + offset].rank != award.rank { return seat }
+    if awards[seat + offset].rank != award.rank { return seat }
     spec reordered = reordered.swapped(seat, seat + offset)
     winners.swap(seat, seat + offset)
   }
 
-  if round.waiting is none and older.size == winners.size { none } else { winners.size }
+  if round.ending is not :waiting(_) and older.size == winners.size { none } else { winners.size }
 }

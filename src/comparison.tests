@@ -47,9 +47,7 @@ test "a wrong award is found wherever it's planted" (small: Small, place: u8) {
   exact = allocate(small.rules(), small.totals()) catch _ { return }
   if exact.seats_waiting() > 0 or exact.seats_awarded() == 0 { return }
 
-  var rounds = (exact.districts + [exact.compensation]).map(
-    round => awards_to(round.awards.map(award => award.winner.party))
-  )
+  var rounds = (exact.districts + [exact.compensation]).map(round => awards_to(round.winners()))
   expect first_difference(exact, OlderAllocation {
     districts: rounds[..2],
     compensation: rounds[2],

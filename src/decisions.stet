@@ -63,7 +63,7 @@ pub fn Decisions.parse(source: [u8]) -> Decisions { json.decode_strict<Decisions
 
 // Whether the decision names just the parties in the round's open tie, and one for each tied seat.
 pub spec fn Decision.fits(self, round: Round, parties: [Name]) -> Bool {
-  round.waiting is some(tie)
+  round.waiting() is some(tie)
     and tie.cause == :tie
     and are_names_of(@tied, tie.leaders, parties)
     and @winners.size == tie.seats
@@ -73,9 +73,9 @@ pub spec fn Decision.fits(self, round: Round, parties: [Name]) -> Bool {
 
 // Whether the round's tie was between the decision's parties, and went to its winners.
 pub spec fn Decision.is_made_in(self, round: Round, parties: [Name]) -> Bool {
-  round.decided is some(tie)
+  round.ending is :decided(tie)
     and are_names_of(@tied, tie.leaders, parties)
-    and are_names_of(@winners, round.chosen().map(award => award.winner), parties)
+    and are_names_of(@winners, round.chosen(), parties)
 }
 
 spec fn are_names_of(names: [Text], entrants: [Entrant], parties: [Name]) -> Bool {
@@ -86,10 +86,10 @@ spec fn are_names_of(names: [Text], entrants: [Entrant], parties: [Name]) -> Boo
 // A decision gives one seat to each of the parties that it names as winners, and none to any other.
 pub proof fn chosen_by_name(round: Round, made: Decision, parties: [Name], party: Party) {
   require parties.all_distinct(name => name), made.is_made_in(round, parties)
-  claim round.chosen().count(award => award.winner.party == party)
+  claim round.chosen().count(winner => winner.party == party)
     == Int(party < parties.size and made.winners.has(parties[party]))
 
-  winners = round.chosen().map(award => award.winner)
+  winners = round.chosen()
   counts_once(winners, party)
   prove if party < parties.size {
     made.winners.has(parties[party])
@@ -102,7 +102,7 @@ pub fn Decision.apply(self, round: Round, parties: [Name]) -> Round {
   claim succeeds == @fits(round, parties)
   claim if succeeds { @is_made_in(result, parties) and result.stems_from(round) }
 
-  tie = round.waiting else fail Misfit.no_tie
+  :waiting(tie) = round.ending else fail Misfit.no_tie
   if tie.cause == :earlier_tie { fail Misfit.waits_for_district }
 
   tied: List<Text> = tie.leaders.map(leader => parties[leader.party])

@@ -38,7 +38,7 @@ fn apply(tied: List<Text>, winners: List<Text>, round: Size = 0) -> Round {
 
 test "the order of a decision's names means nothing" {
   round = apply(["A", "B", "C"], ["A", "C"])
-  expect round.awards.map(award => award.winner.party) == [0, 2]
+  expect round.winners() == [0, 2]
   expect apply(["C", "A", "B"], ["C", "A"]) == round
 }
 

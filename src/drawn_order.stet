@@ -44,9 +44,9 @@ pub spec fn comes_before(party: Party, other: Party, names: [Text], parties: [Na
 
 // Whether no party that lost the round's tie comes before one that won it.
 pub spec fn keeps_order(round: Round, names: [Text], parties: [Name]) -> Bool {
-  every award in round.chosen() {
+  every winner in round.chosen() {
     every party: Party {
-      if round.has_loser(party) { not comes_before(party, award.winner.party, names, parties) }
+      if round.has_loser(party) { not comes_before(party, winner.party, names, parties) }
     }
   }
 }
@@ -60,8 +60,8 @@ pub spec fn can_decide(round: Round, names: [Text], parties: [Name]) -> Bool {
 
 // Whether the round's tie is decided just if the order can do that, and only for listed parties.
 pub spec fn is_left_to_order(round: Round, names: [Text], parties: [Name]) -> Bool {
-  (round.decided is not none) == can_decide(round, names, parties)
-    and every award in round.chosen() { is_listed(award.winner.party, names, parties) }
+  round.is_decided() == can_decide(round, names, parties)
+    and every winner in round.chosen() { is_listed(winner.party, names, parties) }
 }
 
 pub fn DrawnOrder.of(names: [Text], parties: [Name]) -> DrawnOrder {
@@ -88,11 +88,11 @@ fn DrawnOrder.place(self, name: Str) -> Size { @places.get(name) else @names.siz
 // Gives the round's tied seats to the parties that come first. If too few of them are listed, the
 // tie stays open, since nothing was drawn among the rest.
 pub fn DrawnOrder.apply(self, take round: Round, parties: [Name]) -> Round {
-  proved require round.decided is none
+  proved require not round.is_decided()
   claim result.stems_from(round)
   claim is_left_to_order(result, @names, parties) and keeps_order(result, @names, parties)
 
-  tie = round.waiting else return round
+  :waiting(tie) = round.ending else return round
   if tie.cause == :earlier_tie { return round }
 
   var listed = tie.leaders.filter(leader => @places.has(parties[leader.party]))
@@ -110,8 +110,8 @@ pub fn DrawnOrder.apply(self, take round: Round, parties: [Name]) -> Round {
 pub fn DrawnOrder.check(self, round: Round, parties: [Name]) {
   claim succeeds == keeps_order(round, @names, parties)
 
-  tie = round.decided else return
-  winners = round.awards.last_items(tie.seats).map(award => award.winner.party)
+  :decided(tie) = round.ending else return
+  winners = tie.winners.map(winner => winner.party)
   last = winners.max_by(party => @place(parties[party])) else return
   ahead = tie.leaders.filter(leader => @place(parties[leader.party]) < @place(parties[last]))
   losers = ahead.map(leader => leader.party).filter(party => not winners.has(party))

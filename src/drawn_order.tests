@@ -16,7 +16,7 @@ fn rounds() -> List<Round> {
 }
 
 fn winners(round: Round) -> Text {
-  round.awards.map(award => "{parties[award.winner.party]}").sorted().join("")
+  round.winners().map(party => "{parties[party]}").sorted().join("")
 }
 
 test "an order names each party at most once, as the election spells it" {
@@ -28,7 +28,7 @@ test "an order names each party at most once, as the election spells it" {
 test "a tie's seats go to those of its parties that come first" {
   (names, expected) = each(("ABCDE", "AB"), ("DBCAE", "BD"), ("ECADB", "AC"))
   round = order(names).apply(rounds()[0], parties)
-  expect winners(round) == expected and round.seats_decided() == 2 and round.waiting is none
+  expect winners(round) == expected and round.seats_decided() == 2 and round.ending is :decided(_)
 }
 
 test "a party that's left out comes after the listed ones" {

@@ -30,49 +30,72 @@ pub data Contest {
   undecided: List<Party> = [],
 }
 
-// Once a tie is decided, it moves from `waiting` to `decided`, and its winners are the last awards.
+// A tie between the leaders, which gave one seat to each of its winners.
+pub data DecidedTie { leaders: List<Entrant>, winners: List<Entrant> }
+
+// What follows the seats that a round's figures award.
+pub type Ending =
+  | complete  // The seats ran out, or no party is due another.
+  | waiting(Waiting)
+  | decided(DecidedTie)
+
 pub type Round {
   pub readonly contest: Contest,
-  pub readonly awards: List<Award>,
-  pub readonly waiting: Waiting?,
-  pub readonly decided: Waiting? = none,
+  pub readonly earned: List<Award>,  // the awards that the figures made
+  pub readonly ending: Ending,
 }
   claim @contest.entrants.all_distinct(entrant => entrant.party)
-  claim @contest.has_earned(@earned())
-  claim @contest.ends_with(@earned(), @unearned())
+  claim @contest.has_earned(@earned)
+
+  // A round ends when its seats run out, nobody has a figure, or its leaders can't all be served.
+  claim match @ending {
+    :complete => @contest.is_over_after(@earned)
+    :waiting(last) => @contest.halts_after(@earned, last.seats, last.cause, last.leaders)
+    :decided(tie) => @contest.halts_after(@earned, tie.winners.size, :tie, tie.leaders)
+  }
 
   // A seat is never held back as tied when there are enough for all of the leaders.
-  claim if @unearned() is some(waiting) and waiting.cause == :tie {
-    waiting.leaders.size > waiting.seats > 0
-  }
+  claim if @unearned() is some(tie) and tie.cause == :tie { tie.leaders.size > tie.seats > 0 }
 
-  // A decision gives each tied seat to a different party in the tie, and they all win together.
-  claim if @decided is some(tie) {
-    @waiting is none
-      and tie.is_settled_by(@chosen().map(award => award.winner))
-      and every award in @chosen() { award.rank == @earned().size }
-  }
+  // A decision gives each tied seat to a different party in the tie.
+  claim if @ending is :decided(tie) { are_chosen_from(tie.winners, tie.leaders) }
 
-// The awards that the figures made, and those that a tie decision made.
-pub spec fn Round.earned(self) -> [Award] {
-  @awards[..max(@awards.size - (@decided?.seats else 0), 0)]
+pub spec fn Round.waiting(self) -> Waiting? {
+  if @ending is :waiting(waiting) { waiting } else { none }
 }
 
-pub spec fn Round.chosen(self) -> [Award] { @awards[@earned().size..] }
+pub spec fn Round.is_decided(self) -> Bool { @ending is :decided(_) }
+
+pub spec fn Round.chosen(self) -> [Entrant] {
+  if @ending is :decided(tie) { tie.winners } else { [] }
+}
+
+// A decided tie's winners all win together, after the seats that were earned.
+pub spec fn Round.awards(self) -> [Award] {
+  @earned + @chosen().map(winner => Award { winner, rank: @earned.size })
+}
 
 // The seats that the figures couldn't award, whether or not they've since been decided.
-pub spec fn Round.unearned(self) -> Waiting? { @decided else @waiting }
+pub spec data Unearned { seats: Int, cause: Cause, leaders: List<Entrant> }
+
+pub spec fn Round.unearned(self) -> Unearned? {
+  match @ending {
+    :complete => none
+    :waiting(last) => Unearned { seats: last.seats, cause: last.cause, leaders: last.leaders }
+    :decided(tie) => Unearned { seats: tie.winners.size, cause: :tie, leaders: tie.leaders }
+  }
+}
 
 // Whether this is the other round, with or without a decision for its tie.
 pub spec fn Round.stems_from(self, open: Round) -> Bool {
-  @contest == open.contest and @earned() == open.awards and @unearned() == open.waiting
+  not open.is_decided()
+    and @contest == open.contest
+    and @earned == open.earned
+    and @unearned() == open.unearned()
 }
 
-pub spec fn Waiting.is_settled_by(self, winners: [Entrant]) -> Bool {
-  @cause == :tie
-    and winners.size == @seats
-    and winners.all_distinct(winner => winner.party)
-    and every winner in winners { @leaders.has(winner) }
+pub spec fn are_chosen_from(winners: [Entrant], leaders: [Entrant]) -> Bool {
+  winners.all_distinct(winner => winner.party) and every winner in winners { leaders.has(winner) }
 }
 
 // The definitions below are the rules of a round. None of them looks at where a party is listed.
@@ -127,57 +150,89 @@ pub spec fn Contest.has_earned(self, awards: [Award]) -> Bool {
     }
 }
 
-// A round ends when its seats run out, nobody has a figure, or its leaders can't all be served.
-pub spec fn Contest.ends_with(self, awards: [Award], waiting: Waiting?) -> Bool {
+// Whether these awards use up the seats, or leave nobody with a figure.
+pub spec fn Contest.is_over_after(self, awards: [Award]) -> Bool {
   left = @seats - awards.size
-  if waiting is some(last) {
-    last.seats == left
-      and left > 0
-      and @has_leaders(last.leaders, awards)
-      and if any leader in last.leaders { @undecided.has(leader.party) } {
-        last.cause == :earlier_tie
-      } else {
-        last.cause == :tie and last.leaders.size > left
-      }
-  } else {
-    left == 0
-      or (left > 0 and every entrant in @entrants { @figure_after(entrant, awards) is none })
-  }
+  left == 0 or (left > 0 and every entrant in @entrants { @figure_after(entrant, awards) is none })
 }
 
-pub fn Round.seats_waiting(self) -> Seats { @waiting?.seats else 0 }
+// Whether these awards leave this many seats, whose leaders can't all be served for this cause.
+pub spec fn Contest.halts_after(
+  self,
+  awards: [Award],
+  left: Int,
+  cause: Cause,
+  leaders: [Entrant],
+) -> Bool {
+  left == @seats - awards.size
+    and left > 0
+    and @has_leaders(leaders, awards)
+    and if any leader in leaders { @undecided.has(leader.party) } {
+      cause == :earlier_tie
+    } else {
+      cause == :tie and leaders.size > left
+    }
+}
 
-pub fn Round.seats_decided(self) -> Seats { @decided?.seats else 0 }
+pub fn Round.all_awards(self) -> List<Award> {
+  claim result == @awards()
+
+  :decided(tie) = @ending else return @earned
+  @earned + tie.winners.map(winner => Award { winner, rank: @earned.size })
+}
+
+// Returns the party that won each seat.
+pub fn Round.winners(self) -> List<Party> {
+  claim result == @awards().map(award => award.winner.party)
+
+  @all_awards().map(award => award.winner.party)
+}
+
+pub fn Round.seats_awarded(self) -> Seats { @earned.size + @seats_decided() }
+
+pub fn Round.seats_decided(self) -> Seats {
+  if @ending is :decided(tie) { tie.winners.size } else { 0 }
+}
+
+pub fn Round.seats_waiting(self) -> Seats {
+  if @ending is :waiting(waiting) { waiting.seats } else { 0 }
+}
 
 pub fn Round.seats_won(self, party: Party) -> Seats {
-  @awards.count(award => award.winner.party == party)
+  claim result == @awards().count(award => award.winner.party == party)
+
+  earned = @earned.count(award => award.winner.party == party)
+  :decided(tie) = @ending else return earned
+  earned + tie.winners.count(winner => winner.party == party)
 }
 
-pub fn Round.is_tied(self, party: Party) -> Bool {
-  @waiting is some(waiting) and waiting.leaders.any(leader => leader.party == party)
+// Whether the party leads for seats that are waiting, on this round's tie or on an earlier one.
+pub fn Round.keeps_waiting(self, party: Party) -> Bool {
+  @ending is :waiting(waiting) and waiting.leaders.any(leader => leader.party == party)
 }
 
 // Whether this seat went by a decision that the party lost.
 pub fn Round.is_decided_against(self, party: Party, seat: Size) -> Bool {
-  claim result == (@earned().size <= seat < @awards.size and @has_loser(party))
+  claim result == (@earned.size <= seat < @awards().size and @has_loser(party))
 
-  tie = @decided else return false
-  first = @awards.size - tie.seats
-  first <= seat < @awards.size
-    and tie.leaders.any(leader => leader.party == party)
-    and not @awards[first..].any(award => award.winner.party == party)
+  @ending is :decided(tie) and @earned.size <= seat < @seats_awarded() and tie.is_lost_by(party)
+}
+
+fn DecidedTie.is_lost_by(self, party: Party) -> Bool {
+  @leaders.any(leader => leader.party == party)
+    and not @winners.any(winner => winner.party == party)
 }
 
 // Whether the party wins a seat in this round, or is named as a leader for one, even in vain.
 pub spec fn Round.involves(self, party: Party) -> Bool {
-  (any award in @awards { award.winner.party == party }) or @is_last_leader(party)
+  (any award in @awards() { award.winner.party == party }) or @is_last_leader(party)
 }
 
 // Whether the party was in a decided tie, and didn't get one of its seats.
 pub spec fn Round.has_loser(self, party: Party) -> Bool {
-  @decided is some(tie)
+  @ending is :decided(tie)
     and (any leader in tie.leaders { leader.party == party })
-    and every award in @chosen() { award.winner.party != party }
+    and every winner in tie.winners { winner.party != party }
 }
 
 pub proof fn only_entrants_are_involved(round: Round) {
@@ -187,50 +242,50 @@ pub proof fn only_entrants_are_involved(round: Round) {
     }
   }
 
-  winners_are_entrants(round.contest, round.earned())
+  winners_are_entrants(round.contest, round.earned)
 }
 
 // A decision gives one seat to each party that leads and didn't lose it, and none to any other.
 pub proof fn decision_adds(round: Round, entrant: Entrant) {
-  require round.decided is not none, round.contest.entrants.has(entrant)
-  claim entrant.held_after(round.awards)
-    == entrant.held_after(round.earned())
-      + Int(round.contest.is_led_by(entrant, round.earned()) and not round.has_loser(entrant.party))
+  require round.is_decided(), round.contest.entrants.has(entrant)
+  claim entrant.held_after(round.awards())
+    == entrant.held_after(round.earned)
+      + Int(round.contest.is_led_by(entrant, round.earned) and not round.has_loser(entrant.party))
 
-  prove round.awards == round.earned() + round.chosen()
-
-  counts_once(round.chosen().map(award => award.winner), entrant.party)
+  counts_once(round.chosen(), entrant.party)
 }
 
 pub proof fn ranks_never_fall(round: Round) {
-  claim every at, award in round.awards {
-    award.rank <= at and every earlier in 0..at { round.awards[earlier].rank <= award.rank }
+  claim every at, award in round.awards() {
+    award.rank <= at and every earlier in 0..at { round.awards()[earlier].rank <= award.rank }
   }
 
-  earned_ranks_never_fall(round.contest, round.earned())
+  earned_ranks_never_fall(round.contest, round.earned)
 }
 
 // Nobody is left wanting a seat with a figure as high as one that won a seat, unless it lost that
 // seat by a decision. So no seat went to the wrong party, and no other went to one side of a tie.
 pub proof fn nobody_is_passed_over(round: Round, award: Award, entrant: Entrant) {
-  require round.awards.has(award), round.contest.entrants.has(entrant), entrant.votes > 0
-  claim round.contest.beats(award, entrant, round.awards)
-    or (round.chosen().has(award) and round.has_loser(entrant.party))
+  require round.awards().has(award), round.contest.entrants.has(entrant), entrant.votes > 0
+  claim round.contest.beats(award, entrant, round.awards())
+    or (award.rank == round.earned.size
+      and round.chosen().has(award.winner)
+      and round.has_loser(entrant.party))
 
-  winners_beat(round.contest, round.earned(), entrant)
-  if round.decided is some(tie) {
-    (contest, earned) = (round.contest, round.earned())
+  winners_beat(round.contest, round.earned, entrant)
+  if round.ending is :decided(tie) {
+    (contest, earned) = (round.contest, round.earned)
     decision_adds(round, entrant)
     if earned.has(award) {
-      still_beats(contest, award, entrant, earned, round.awards)
+      still_beats(contest, award, entrant, earned, round.awards())
     } else if not round.has_loser(entrant.party) {
       prove tie.leaders.has(award.winner)
       prove every winner in contest.entrants {
         if award.winner.is_standing_of(winner, earned) and contest.is_led_by(winner, earned) {
-          contest.beats(award, entrant, round.awards)
+          contest.beats(award, entrant, round.awards())
         }
       } by {
-        leader_beats(contest, award, winner, entrant, earned, round.awards)
+        leader_beats(contest, award, winner, entrant, earned, round.awards())
       }
     }
   }
@@ -270,7 +325,7 @@ pub proof fn order_settles_nothing(first: Round, second: Round, one: Entrant, tw
   require first.contest.is_shuffle_of(second.contest)
   require first.contest.entrants.has(one), second.contest.entrants.has(twin)
   require first.contest.position_of(one) == second.contest.position_of(twin)
-  claim one.held_after(first.earned()) == twin.held_after(second.earned())
+  claim one.held_after(first.earned) == twin.held_after(second.earned)
   claim first.is_last_leader(one.party) == second.is_last_leader(twin.party)
   claim (first.unearned()?.seats else 0) == (second.unearned()?.seats else 0)
 
@@ -303,11 +358,11 @@ pub spec fn Contest.may_become(self, later: Contest) -> Bool {
 // The seats that a round's figures awarded stand, however the earlier ties are decided.
 pub proof fn earned_seats_stand(round: Round, later: Round, party: Party) {
   require round.contest.may_become(later.contest)
-  claim round.earned().count(award => award.winner.party == party)
-    <= later.earned().count(award => award.winner.party == party)
+  claim round.earned.count(award => award.winner.party == party)
+    <= later.earned.count(award => award.winner.party == party)
 
-  ranks_stand(round.contest, round.earned(), later)
-  winners_are_entrants(round.contest, round.earned())
+  ranks_stand(round.contest, round.earned, later)
+  winners_are_entrants(round.contest, round.earned)
 }
 
 // Whether the figures leave the same parties tied in both rounds, for as many seats.
@@ -325,9 +380,9 @@ pub proof fn own_tie_stands(round: Round, later: Round) {
   claim later.has_tie_of(round)
 
   if round.unearned() is some(tie) {
-    (from, earned) = (round.earned().size, later.earned())
-    ranks_stand(round.contest, round.earned(), later)
-    same_leaders(round.contest, later.contest, round.earned(), earned[..from], tie.leaders)
+    (from, earned) = (round.earned.size, later.earned)
+    ranks_stand(round.contest, round.earned, later)
+    same_leaders(round.contest, later.contest, round.earned, earned[..from], tie.leaders)
     stops_at_tie(later, from, tie.leaders)
   }
 }
@@ -335,10 +390,10 @@ pub proof fn own_tie_stands(round: Round, later: Round) {
 // Gives out as many of the contest's seats as the figures decide.
 pub fn Round.fill(contest: Contest) -> Round {
   proved require contest.entrants.all_distinct(entrant => entrant.party)
-  claim result.contest == contest and result.decided is none
-  claim result.awards.size + result.seats_waiting() <= contest.seats
+  claim result.contest == contest and not result.is_decided()
+  claim result.awards().size + result.seats_waiting() <= contest.seats
   claim if contest.method is :divisors(_) and contest.entrants.size > 0 {
-    result.awards.size + result.seats_waiting() == contest.seats
+    result.awards().size + result.seats_waiting() == contest.seats
   }
 
   claim every party: Party {
@@ -360,7 +415,9 @@ pub fn Round.fill(contest: Contest) -> Round {
     proof highest_are_leaders(contest, standing, figures, awards, positions, leaders)
     seats_left = contest.seats - awards.size
     if reason_to_wait(leaders, seats_left, contest.undecided) is some(cause) {
-      return Round { contest, awards, waiting: Waiting { seats: seats_left, cause, leaders } }
+      proof winners_are_entrants(contest, awards)
+      waiting = Waiting { seats: seats_left, cause, leaders }
+      return Round { contest, earned: awards, ending: :waiting(waiting) }
     }
 
     spec earlier = awards
@@ -386,17 +443,20 @@ pub fn Round.fill(contest: Contest) -> Round {
     proof rank_is_earned(contest, awards, earlier, leaders)
   }
 
-  Round { contest, awards, waiting: none }
+  proof winners_are_entrants(contest, awards)
+  Round { contest, earned: awards, ending: :complete }
 }
 
 // Gives the round's tied seats to these winners.
 pub fn Round.decided_for(self, winners: [Entrant]) -> Round {
-  proved require @waiting is some(tie) and tie.is_settled_by(winners)
-  claim result.contest == @contest and result.decided == @waiting and result.waiting is none
-  claim result.earned() == @awards and result.chosen().map(award => award.winner) == winners
+  proved require @ending is :waiting(tie)
+    and tie.cause == :tie
+    and winners.size == tie.seats
+    and are_chosen_from(winners, tie.leaders)
+  claim result.stems_from(self) and result.is_decided() and result.chosen() == winners
 
-  chosen = winners.map(winner => Award { winner, rank: @awards.size })
-  Round { contest: @contest, awards: @awards + chosen, waiting: none, decided: @waiting }
+  :waiting(tie) = @ending else panic("only an open tie is decided")
+  Round { ..self, ending: :decided(DecidedTie { leaders: tie.leaders, winners }) }
 }
 
 fn reason_to_wait(leaders: [Entrant], seats_left: Seats, undecided: [Party]) -> Cause? {

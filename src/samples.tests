@@ -5,7 +5,7 @@ import ./decisions { Decision, Decisions }
 import ./election { Party, Seats, Votes }
 import ./election_rules { Divisors, QuotaFormula, Rules, Thresholds }
 import ./fraction { Fraction }
-import ./round { Round }
+import ./round { Round, Waiting }
 import ./totals { DistrictTotals, Totals }
 
 const estonia_json: Str = embed "../examples/estonia.json"
@@ -83,9 +83,11 @@ pub fn draw_lots(rules: Rules, totals: Totals, seed: Int) -> List<Decisions> {
     steps.push(decisions)
     allocation = hold_rounds(rules, totals, decisions)
     rounds: List<Round> = allocation.districts + [allocation.compensation]
-    open = List.filled_by(rounds.size, at => at).filter(at => rounds[at].waiting?.cause == :tie)
+    open = List
+      .filled_by(rounds.size, at => at)
+      .filter(at => rounds[at].ending is :waiting(Waiting { cause: :tie, .. }))
     at = rng.choice(open) else return steps
-    tie = rounds[at].waiting else panic("the round has a tie")
+    :waiting(tie) = rounds[at].ending else panic("the round has a tie")
     var tied = tie.leaders.map(leader => "{totals.parties[leader.party]}")
     rng.shuffle(edit tied)
     drawn = Decision { tied, winners: tied[..tie.seats] }

@@ -4,24 +4,21 @@ part of allocation
 
 // Whether the later round is the same one, or is that round with its tie decided.
 spec fn carries_on(round: Round, later: Round) -> Bool {
-  (every party: Party { wins(round.awards, party) <= wins(later.awards, party) })
+  (every party: Party { wins(round.awards(), party) <= wins(later.awards(), party) })
     and (every party: Party {
       if not waits_on(round, party) {
-        wins(round.awards, party) == wins(later.awards, party) and not waits_on(later, party)
+        wins(round.awards(), party) == wins(later.awards(), party) and not waits_on(later, party)
       }
     })
-    and round.awards.size + (round.waiting?.seats else 0)
-      == later.awards.size + (later.waiting?.seats else 0)
-}
-
-spec fn waits_on(round: Round, party: Party) -> Bool {
-  round.waiting is some(tie) and any leader in tie.leaders { leader.party == party }
+    and round.awards().size + (round.waiting()?.seats else 0)
+      == later.awards().size + (later.waiting()?.seats else 0)
 }
 
 proof fn same_choice(round: Round, later: Round, made: Decision, parties: [Name], party: Party) {
   require parties.all_distinct(name => name)
   require made.is_made_in(round, parties), made.is_made_in(later, parties)
-  claim wins(round.chosen(), party) == wins(later.chosen(), party)
+  claim round.chosen().count(winner => winner.party == party)
+    == later.chosen().count(winner => winner.party == party)
 
   chosen_by_name(round, made, parties, party)
   chosen_by_name(later, made, parties, party)
@@ -39,23 +36,23 @@ proof fn district_carries_on(
   require totals.parties.all_distinct(name => name),
     made is none or made == now,
     begins_with(longer, order)
-  require round.earned() == later.earned(), round.unearned() == later.unearned()
+  require round.earned == later.earned, round.unearned() == later.unearned()
   require is_decided_by(round, made, order, totals), is_decided_by(later, now, longer, totals)
   claim carries_on(round, later)
 
   if made is some(decision) {
-    prove every party: Party { wins(round.awards, party) == wins(later.awards, party) } by {
+    prove every party: Party { wins(round.awards(), party) == wins(later.awards(), party) } by {
       same_choice(round, later, decision, totals.parties, party)
     }
-  } else if round.decided is not none {
+  } else if round.is_decided() {
     prove every party: Party {
-      later.decided is not none and wins(round.awards, party) == wins(later.awards, party)
+      later.is_decided() and wins(round.awards(), party) == wins(later.awards(), party)
     } by {
       same_draw(round, later, order, longer, totals.parties, party)
     }
   } else {
     prove every party: Party {
-      if not waits_on(round, party) { wins(later.chosen(), party) == 0 }
+      if not waits_on(round, party) { later.chosen().count(winner => winner.party == party) == 0 }
     }
   }
 }
@@ -63,15 +60,17 @@ proof fn district_carries_on(
 proof fn districts_carry_on(rounds: [Round], later: [Round], party: Party) {
   require rounds.size == later.size, every at, round in rounds { carries_on(round, later[at]) }
   decreases rounds.size
-  claim rounds.sum(round => wins(round.awards, party))
-    <= later.sum(round => wins(round.awards, party))
+  claim rounds.sum(round => wins(round.awards(), party))
+    <= later.sum(round => wins(round.awards(), party))
   claim if not any round in rounds { waits_on(round, party) } {
-    rounds.sum(round => wins(round.awards, party)) == later.sum(round => wins(round.awards, party))
+    rounds.sum(round => wins(round.awards(), party))
+        == later.sum(round => wins(round.awards(), party))
       and not any round in later { waits_on(round, party) }
   }
 
-  claim rounds.sum(round => round.awards.size) + rounds.sum(round => round.waiting?.seats else 0)
-    == later.sum(round => round.awards.size) + later.sum(round => round.waiting?.seats else 0)
+  claim rounds.sum(round => round.awards().size)
+      + rounds.sum(round => round.waiting()?.seats else 0)
+    == later.sum(round => round.awards().size) + later.sum(round => round.waiting()?.seats else 0)
 
   if rounds.size > 0 {
     districts_carry_on(rounds[..rounds.size - 1], later[..rounds.size - 1], party)
@@ -128,7 +127,7 @@ proof fn seats_stand(
   require after.follows(rules, totals), after.obeys(more, totals)
   require before.districts.size == after.districts.size == totals.districts.size
   require every at, round in before.districts {
-    round.earned() == after.districts[at].earned()
+    round.earned == after.districts[at].earned
       and round.unearned() == after.districts[at].unearned()
   }
 
@@ -152,7 +151,7 @@ proof fn seats_stand(
   earned_seats_stand(round, later, party)
   if fewer.compensation is some(made) {
     same_choice(round, later, made, totals.parties, party)
-  } else if round.decided is not none {
+  } else if round.is_decided() {
     own_tie_stands(round, later)
     same_draw(round, later, fewer.order, more.order, totals.parties, party)
   }
@@ -161,8 +160,8 @@ proof fn seats_stand(
 proof fn nothing_is_tied(allocation: Allocation, decisions: Decisions, totals: Totals) {
   require decisions.names_no_round(), decisions.order.is_empty()
   require allocation.obeys(decisions, totals), waiting_in(allocation) == 0
-  claim every round in allocation.districts { round.waiting is none and round.decided is none }
-  claim allocation.compensation.waiting is none and allocation.compensation.decided is none
+  claim every round in allocation.districts { round.waiting() is none and not round.is_decided() }
+  claim allocation.compensation.waiting() is none and not allocation.compensation.is_decided()
 
   prove every round in allocation.districts {
     is_left_to_order(round, decisions.order, totals.parties)
@@ -179,10 +178,10 @@ proof fn nothing_waits(
   require is_decided_by(round, made, order, totals), admits(round.contest, threshold, totals)
   require every name in totals.parties { order.has(name) }
   require every entrant in round.contest.entrants { not round.contest.undecided.has(entrant.party) }
-  claim round.waiting is none
+  claim round.waiting() is none
 
   only_entrants_are_involved(round)
-  if round.waiting is some(tie) {
+  if round.waiting() is some(tie) {
     prove every leader in tie.leaders {
       round.involves(leader.party) and takes_part(leader.party, threshold, totals)
     }

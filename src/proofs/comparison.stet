@@ -3,11 +3,11 @@ part of comparison
 
 // Whether these are the round's awards, moved only within their ranks, and their winners.
 spec fn is_reordering(reordered: [Award], winners: [Party], round: Round) -> Bool {
-  reordered.size == round.awards.size
-    and winners.size == round.awards.size
-    and is_permutation(reordered, round.awards)
+  reordered.size == round.awards().size
+    and winners.size == round.awards().size
+    and is_permutation(reordered, round.awards())
     and every at, award in reordered {
-      award.rank == round.awards[at].rank and award.winner.party == winners[at]
+      award.rank == round.awards()[at].rank and award.winner.party == winners[at]
     }
 }
 
@@ -18,14 +18,16 @@ proof fn agrees_if_still_due(
   reordered: [Award],
   winners: [Party],
 ) {
-  require is_reordering(reordered, winners, round), 0 <= seat < round.awards.size, seat < older.size
+  require is_reordering(reordered, winners, round),
+    0 <= seat < round.awards().size,
+    seat < older.size
   require every done in 0..seat { winners[done] == older[done].party }
   claim agrees_at(seat, round, older) == any at in seat..winners.size {
-    winners[at] == older[seat].party and round.awards[at].rank == round.awards[seat].rank
+    winners[at] == older[seat].party and round.awards()[at].rank == round.awards()[seat].rank
   }
 
   party = older[seat].party
-  rank = round.awards[seat].rank
+  rank = round.awards()[seat].rank
   ranks_never_fall(round)
   served_are_counted(older[..seat], reordered[..seat], party, rank)
   count_range(reordered[seat..], award => award.winner.party == party and award.rank <= rank)

@@ -33,11 +33,11 @@ proof fn can_still_decide(
   parties: [Name],
 ) {
   require begins_with(longer, names), later.has_tie_of(round)
-  require round.decided is not none, is_left_to_order(round, names, parties)
+  require round.is_decided(), is_left_to_order(round, names, parties)
   claim can_decide(later, longer, parties)
 
   if later.unearned() is some(tie) {
-    winners = round.chosen().map(award => award.winner)
+    winners = round.chosen()
     listed = tie.leaders.filter(leader => is_listed(leader.party, longer, parties))
     prove every winner in winners {
       round.is_last_leader(winner.party) and is_listed(winner.party, longer, parties)
@@ -57,16 +57,16 @@ pub proof fn same_draw(
   party: Party,
 ) {
   require parties.all_distinct(name => name), begins_with(longer, names), later.has_tie_of(round)
-  require round.decided is not none, is_left_to_order(round, names, parties)
-  require later.decided is not none or is_left_to_order(later, longer, parties)
+  require round.is_decided(), is_left_to_order(round, names, parties)
+  require later.is_decided() or is_left_to_order(later, longer, parties)
   require keeps_order(round, names, parties), keeps_order(later, longer, parties)
-  claim later.decided is not none
-  claim round.chosen().count(award => award.winner.party == party)
-    == later.chosen().count(award => award.winner.party == party)
+  claim later.is_decided()
+  claim round.chosen().count(winner => winner.party == party)
+    == later.chosen().count(winner => winner.party == party)
 
   can_still_decide(round, later, names, longer, parties)
-  first = round.chosen().map(award => award.winner)
-  second = later.chosen().map(award => award.winner)
+  first = round.chosen()
+  second = later.chosen()
 
   // The two can't each have a winner that lost in the other.
   prove every one in first {

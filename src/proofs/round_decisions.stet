@@ -134,25 +134,25 @@ proof fn leaders_agree(contest: Contest, awards: [Award], some_of: [Entrant], ot
 
 // A round doesn't stop while there's a seat for each leader, and none is in an open tie.
 proof fn serves_leaders(round: Round, from: Int, leaders: [Entrant]) {
-  require 0 <= from <= round.earned().size, from + leaders.size <= round.contest.seats
-  require round.contest.has_earned(round.earned()[..from])
-  require round.contest.has_leaders(leaders, round.earned()[..from])
+  require 0 <= from <= round.earned.size, from + leaders.size <= round.contest.seats
+  require round.contest.has_earned(round.earned[..from])
+  require round.contest.has_leaders(leaders, round.earned[..from])
   require every leader in leaders { not round.contest.undecided.has(leader.party) }
-  claim round.contest.has_rank(round.earned(), from, from + leaders.size)
+  claim round.contest.has_rank(round.earned, from, from + leaders.size)
 
-  leaders_are_counted(round.contest, leaders, round.earned()[..from])
-  if from < round.earned().size {
-    next_rank(round.contest, round.earned(), from)
+  leaders_are_counted(round.contest, leaders, round.earned[..from])
+  if from < round.earned.size {
+    next_rank(round.contest, round.earned, from)
   } else if round.unearned() is some(last) {
-    leaders_agree(round.contest, round.earned(), leaders, last.leaders)
+    leaders_agree(round.contest, round.earned, leaders, last.leaders)
   }
 }
 
 // It does stop where they outnumber the seats that are left.
 proof fn stops_at_tie(round: Round, from: Int, leaders: [Entrant]) {
-  require 0 <= from <= round.earned().size, 0 < round.contest.seats - from < leaders.size
-  require round.contest.has_earned(round.earned()[..from])
-  require round.contest.has_leaders(leaders, round.earned()[..from])
+  require 0 <= from <= round.earned.size, 0 < round.contest.seats - from < leaders.size
+  require round.contest.has_earned(round.earned[..from])
+  require round.contest.has_leaders(leaders, round.earned[..from])
   require every leader in leaders { not round.contest.undecided.has(leader.party) }
   claim round.unearned() is some(tie)
     and tie.cause == :tie
@@ -161,8 +161,8 @@ proof fn stops_at_tie(round: Round, from: Int, leaders: [Entrant]) {
     round.is_last_leader(party) == leaders.any(leader => leader.party == party)
   }
 
-  leaders_are_counted(round.contest, leaders, round.earned()[..from])
-  if from < round.earned().size { next_rank(round.contest, round.earned(), from) }
+  leaders_are_counted(round.contest, leaders, round.earned[..from])
+  if from < round.earned.size { next_rank(round.contest, round.earned, from) }
 }
 
 proof fn rank_gives_alike(
@@ -191,15 +191,15 @@ proof fn ranks_stand(contest: Contest, awards: [Award], later: Round) {
     contest.has_earned(awards),
     awards.size <= contest.seats
   decreases awards.size
-  claim awards.size <= later.earned().size
-    and later.contest.has_earned(later.earned()[..awards.size])
-    and contest.gives_alike(awards, later.earned()[..awards.size])
+  claim awards.size <= later.earned.size
+    and later.contest.has_earned(later.earned[..awards.size])
+    and contest.gives_alike(awards, later.earned[..awards.size])
 
   if awards.last() is some(last) {
     (from, leaders) = (last.rank, awards[last.rank..].map(award => award.winner))
     ranks_stand(contest, awards[..from], later)
-    same_leaders(contest, later.contest, awards[..from], later.earned()[..from], leaders)
+    same_leaders(contest, later.contest, awards[..from], later.earned[..from], leaders)
     serves_leaders(later, from, leaders)
-    rank_gives_alike(contest, awards, later.earned()[..awards.size], from, later.contest)
+    rank_gives_alike(contest, awards, later.earned[..awards.size], from, later.contest)
   }
 }

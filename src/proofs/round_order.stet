@@ -186,44 +186,43 @@ proof fn decided_alike(
 
 proof fn no_longer(first: Round, second: Round) {
   require first.contest.is_shuffle_of(second.contest)
-  claim first.earned().size >= second.earned().size
+  claim first.earned.size >= second.earned.size
 
-  (a, b, from) = (first.contest, second.contest, first.earned().size)
-  if from < second.earned().size {
-    stay_level(a, b, first.earned(), second.earned())
-    next_rank(b, second.earned(), from)
-    same_leader_count(a, b, first.earned(), second.earned()[..from])
+  (a, b, from) = (first.contest, second.contest, first.earned.size)
+  if from < second.earned.size {
+    stay_level(a, b, first.earned, second.earned)
+    next_rank(b, second.earned, from)
+    same_leader_count(a, b, first.earned, second.earned[..from])
     if first.unearned() is some(waiting) {
-      winners = second.earned()[from..from + b.leader_count(second.earned()[..from])]
-        .map(award => award.winner)
-      leaders_are_counted(a, waiting.leaders, first.earned())
-      decided_alike(a, b, first.earned(), second.earned()[..from], waiting.leaders, winners)
+      winners =
+        second.earned[from..from + b.leader_count(second.earned[..from])].map(award => award.winner)
+      leaders_are_counted(a, waiting.leaders, first.earned)
+      decided_alike(a, b, first.earned, second.earned[..from], waiting.leaders, winners)
     }
   }
 }
 
 proof fn end_level(first: Round, second: Round) {
   require first.contest.is_shuffle_of(second.contest)
-  claim are_level(first.contest, second.contest, first.earned(), second.earned())
+  claim are_level(first.contest, second.contest, first.earned, second.earned)
 
   no_longer(first, second)
   no_longer(second, first)
-  stay_level(first.contest, second.contest, first.earned(), second.earned())
+  stay_level(first.contest, second.contest, first.earned, second.earned)
 }
 
 proof fn waits_if_led(round: Round) {
   claim (round.unearned() is not none)
-    == (round.earned().size < round.contest.seats
-      and round.contest.leader_count(round.earned()) > 0)
+    == (round.earned.size < round.contest.seats and round.contest.leader_count(round.earned) > 0)
   claim every entrant in round.contest.entrants {
     round.is_last_leader(entrant.party)
-      == (round.unearned() is not none and round.contest.is_led_by(entrant, round.earned()))
+      == (round.unearned() is not none and round.contest.is_led_by(entrant, round.earned))
   }
 }
 
 proof fn wait_alike(first: Round, second: Round, one: Entrant, twin: Entrant) {
   require first.contest.is_shuffle_of(second.contest)
-  require are_level(first.contest, second.contest, first.earned(), second.earned())
+  require are_level(first.contest, second.contest, first.earned, second.earned)
   require first.contest.entrants.has(one), second.contest.entrants.has(twin)
   require first.contest.position_of(one) == second.contest.position_of(twin)
   claim first.is_last_leader(one.party) == second.is_last_leader(twin.party)
@@ -231,6 +230,6 @@ proof fn wait_alike(first: Round, second: Round, one: Entrant, twin: Entrant) {
 
   waits_if_led(first)
   waits_if_led(second)
-  same_leader_count(first.contest, second.contest, first.earned(), second.earned())
-  lead_alike(first.contest, second.contest, first.earned(), second.earned())
+  same_leader_count(first.contest, second.contest, first.earned, second.earned)
+  lead_alike(first.contest, second.contest, first.earned, second.earned)
 }
