@@ -14,6 +14,7 @@ import ./ratio { Ratio }
 import ./round {
   Award, Contest, Entrant, Round, earned_seats_stand, only_entrants_are_involved, own_tie_stands,
 }
+import ./round_id { RoundId, district_label }
 import ./totals { DistrictTotals, Totals }
 
 pub data Allocation { districts: List<Round>, compensation: Round }
@@ -23,6 +24,18 @@ pub data NobodyQualifies {}
 pub NobodyQualifies is Shown {
   fn text(self) -> LogLine {
     "seats remain for compensation, but no party with votes reaches the threshold"
+  }
+}
+
+// Lists the rounds as they're held: each district, and then compensation.
+pub fn Allocation.round_ids(self) -> List<RoundId> {
+  List.filled_by(@districts.size, at => RoundId.district(at)) + [RoundId.compensation]
+}
+
+pub fn Allocation.round(self, id: RoundId) -> read Round {
+  match id {
+    :district(at) => @districts[at]
+    :compensation => @compensation
   }
 }
 
@@ -280,7 +293,7 @@ pub fn hold_rounds(
 
     round = district_round(rules, district, contenders)
     decision = decisions.districts.get(district.name)
-    districts.push(decide(round, decision, order, district.name, totals))
+    districts.push(decide(round, decision, order, :district(done), totals))
   }
 
   remaining = totals.council_seats
@@ -295,7 +308,7 @@ pub fn hold_rounds(
 
   undecided = parties.filter(party => districts.any(round => round.keeps_waiting(party)))
   contest = Contest { seats: remaining, entrants, method: :divisors(rules.divisors), undecided }
-  compensation = decide(Round.fill(contest), decisions.compensation, order, none, totals)
+  compensation = decide(Round.fill(contest), decisions.compensation, order, :compensation, totals)
   prove every at, round in districts {
     is_contest_of(totals.districts[at], round.contest, rules, totals)
   }
@@ -379,17 +392,17 @@ fn check_districts_exist(decisions: Decisions, totals: Totals) {
   names = Set<Text>.of(totals.districts.map(district => district.name))
   for name, _ in decisions.districts {
     if not names.has(name) {
-      fail BadDecision { district: name, misfit: :unknown_district }
+      fail BadDecision { round_label: district_label(name), misfit: :unknown_district }
     }
   }
 }
 
-// Carries out the round's decision, or else the drawn order. The district is none for compensation.
+// Carries out the round's decision, or else the drawn order.
 fn decide(
   take round: Round,
   decision: Decision?,
   order: DrawnOrder,
-  district: Str?,
+  id: RoundId,
   totals: Totals,
 ) -> Round {
   proved require not round.is_decided()
@@ -405,8 +418,14 @@ fn decide(
   }
 
   made = decision else return order.apply(round, totals.parties)
-  decided = made.apply(round, totals.parties) catch misfit { fail BadDecision { district, misfit } }
-  order.check(decided, totals.parties) catch misfit { fail BadDecision { district, misfit } }
+  decided = made.apply(round, totals.parties) catch misfit {
+    fail BadDecision { round_label: id.label(totals), misfit }
+  }
+
+  order.check(decided, totals.parties) catch misfit {
+    fail BadDecision { round_label: id.label(totals), misfit }
+  }
+
   decided
 }
 

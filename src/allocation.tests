@@ -10,6 +10,14 @@ test "seats that the districts leave go to compensation, where district seats sk
   expect allocation.compensation.winners() == [1, 2, 0]
 }
 
+test "the rounds are each district in turn, and then compensation" {
+  totals = totals_of(7, [(1, [9, 1]), (2, [5, 5])])
+  allocation = allocate(estonia(), totals)
+  ids = allocation.round_ids()
+  expect ids.map(id => id.label(totals)) == ["district 1", "district 2", "compensation"]
+  expect ids.map(id => allocation.round(id).contest.seats) == [1, 2, 4]
+}
+
 test "a party on the threshold takes part, and one a vote below it doesn't" {
   expect allocate(estonia(), totals_of(40, [(0, [950, 50])])).compensation.seats_won(1) == 1
   expect allocate(estonia(), totals_of(40, [(0, [951, 49])])).compensation.seats_won(1) == 0
@@ -90,18 +98,18 @@ test "a decision that doesn't fit is refused, with its round" {
   totals = totals_of(4, [(3, [75, 75, 75, 75]), (0, [0, 0, 0, 0])])
   made = decision("ABCD", "ABD")
   expect allocate(estonia(), totals, for_district("3", made)) fails BadDecision {
-    district: "3",
+    round_label: "district 3",
     misfit: :unknown_district,
   }
 
   expect allocate(estonia(), totals, for_district("2", made)) fails BadDecision {
-    district: "2",
+    round_label: "district 2",
     misfit: :no_tie,
   }
 
   expect allocate(estonia(), totals, Decisions {
     compensation: decision("ABCD", "A"),
-  }) fails BadDecision { district: none, misfit: :waits_for_district }
+  }) fails BadDecision { round_label: "compensation", misfit: :waits_for_district }
 }
 
 fn outcome_of(round: Round) -> Outcome {
@@ -156,6 +164,13 @@ test "every award matches the model's, however the district ties are decided" (s
   }
 }
 
+fn expect_awards_kept(before: Allocation, after: Allocation) {
+  for id in before.round_ids() {
+    earlier = before.round(id).all_awards()
+    expect after.round(id).all_awards().first_items(earlier.size) == earlier
+  }
+}
+
 fn after_decision(outcome: Outcome, made: Decision?, totals: Totals) -> Outcome {
   drawn = made else return outcome
   expect drawn.tied.sorted() == outcome.tied.map(party => "{totals.parties[party]}")
@@ -188,10 +203,7 @@ test "as decisions arrive, awards match the model's, and none is taken back" (
       }
     }
 
-    rounds = allocation.districts + [allocation.compensation]
-    for at, earlier in before.districts + [before.compensation] {
-      expect rounds[at].all_awards().first_items(earlier.seats_awarded()) == earlier.all_awards()
-    }
+    expect_awards_kept(before, allocation)
 
     expect allocation.seats_awarded() + allocation.seats_waiting() == totals.council_seats
     before = allocation
@@ -224,10 +236,7 @@ test "as an order grows, awards match the model's, and none is taken back" (
       }
     }
 
-    rounds = allocation.districts + [allocation.compensation]
-    for at, earlier in before.districts + [before.compensation] {
-      expect rounds[at].all_awards().first_items(earlier.seats_awarded()) == earlier.all_awards()
-    }
+    expect_awards_kept(before, allocation)
 
     expect allocation.seats_awarded() + allocation.seats_waiting() == totals.council_seats
     if plain.seats_waiting() == 0 { expect allocation == plain }
@@ -256,9 +265,9 @@ test "decisions are refused just when the model's order rules one out" (
     both = Decisions { ..decisions, order: names }
     made = [decisions.districts.get("1"), decisions.districts.get("2"), decisions.compensation]
     if made.find_where(one => not is_allowed(one, order, totals)) is some(at) {
-      district: Text? = totals.districts.get(at)?.name
+      label = ["district 1", "district 2", "compensation"][at]
       _ = hold_rounds(rules, totals, both) catch BadDecision(bad) {
-        expect bad.district == district and bad.misfit is :against_order(_, _)
+        expect bad.round_label == label and bad.misfit is :against_order(_, _)
         continue
       }
 
@@ -266,10 +275,7 @@ test "decisions are refused just when the model's order rules one out" (
     }
 
     (before, after) = (hold_rounds(rules, totals, decisions), hold_rounds(rules, totals, both))
-    rounds = after.districts + [after.compensation]
-    for at, earlier in before.districts + [before.compensation] {
-      expect rounds[at].all_awards().first_items(earlier.seats_awarded()) == earlier.all_awards()
-    }
+    expect_awards_kept(before, after)
   }
 }
 

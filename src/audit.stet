@@ -7,6 +7,7 @@ import ./election { Party }
 import ./election_rules { Rules }
 import ./older { Older, OlderAllocation, OlderAward }
 import ./round { Round }
+import ./round_id { RoundId }
 import ./totals { Totals }
 
 pub type Audit {
@@ -97,21 +98,17 @@ pub fn Audit.verdict(self) -> Verdict {
   claim (result == :agrees) == (@difference is none)
   claim (result == :agrees) == @agrees()
   claim if @difference is some(first) {
-    (result == :settled_tie)
-      == if first.district is some(at) {
-        settles_tie(first.seat, @exact.districts[at], @older.districts[at])
-      } else {
-        settles_tie(first.seat, @exact.compensation, @older.compensation)
-      }
+    (result == :settled_tie) == match first.round {
+      :district(at) => settles_tie(first.seat, @exact.districts[at], @older.districts[at])
+      :compensation => settles_tie(first.seat, @exact.compensation, @older.compensation)
+    }
   }
 
   claim if @difference is some(first) {
-    (result == :against_decision)
-      == if first.district is some(at) {
-        defies_decision(first.seat, @exact.districts[at], @older.districts[at])
-      } else {
-        defies_decision(first.seat, @exact.compensation, @older.compensation)
-      }
+    (result == :against_decision) == match first.round {
+      :district(at) => defies_decision(first.seat, @exact.districts[at], @older.districts[at])
+      :compensation => defies_decision(first.seat, @exact.compensation, @older.compensation)
+    }
   }
 
   claim if result is :same_seats | :other_seats {
@@ -128,8 +125,8 @@ pub fn Audit.verdict(self) -> Verdict {
   claim if result == :awaits_tie { waiting_in(@exact) > 0 }
 
   difference = @difference else return :agrees
-  round = @exact_round(difference)
-  if @older_awards(difference).get(difference.seat) is some(given) {
+  round = @exact.round(difference.round)
+  if @older_awards(difference.round).get(difference.seat) is some(given) {
     if difference.seat == round.seats_awarded() and round.keeps_waiting(given.party) {
       return :settled_tie
     }
@@ -149,8 +146,8 @@ pub fn Audit.report(self) -> Text {
 
   difference = @difference
     else return "Every award agrees, for {seat_count(@totals.council_seats)}.\n{@also_lines()}"
-  place = @place(difference.district)
-  var text = "The first award that differs is seat {difference.seat + 1} in {place}.\n"
+  label = difference.round.label(@totals)
+  var text = "The first award that differs is seat {difference.seat + 1} in {label}.\n"
   text.add("  older:  {@older_line(difference)}\n")
   text.add("  exact:  {@exact_line(difference)}\n")
   text.add("  effect: {@verdict().description}\n")
@@ -158,29 +155,24 @@ pub fn Audit.report(self) -> Text {
   text + @also_lines()
 }
 
-fn Audit.place(self, district: Size?) -> Text {
-  if district is some(at) { "district {@totals.districts[at].name}" } else { "compensation" }
-}
-
-fn Audit.exact_round(self, difference: Difference) -> read Round {
-  if difference.district is some(at) { @exact.districts[at] } else { @exact.compensation }
-}
-
-fn Audit.older_awards(self, difference: Difference) -> [OlderAward] {
-  if difference.district is some(at) { @older.districts[at] } else { @older.compensation }
+fn Audit.older_awards(self, id: RoundId) -> [OlderAward] {
+  match id {
+    :district(at) => @older.districts[at]
+    :compensation => @older.compensation
+  }
 }
 
 fn Audit.older_line(self, difference: Difference) -> Text {
-  given = @older_awards(difference).get(difference.seat) else return "no award"
+  given = @older_awards(difference.round).get(difference.seat) else return "no award"
   "{@totals.parties[given.party]} (float {given.figure})"
 }
 
 fn Audit.exact_line(self, difference: Difference) -> Text {
-  round = @exact_round(difference)
+  round = @exact.round(difference.round)
   awards = round.all_awards()
   if awards.get(difference.seat) is some(due) {
     // Of the parties that win together here, leave out those that the older module has served.
-    served = @older_awards(difference)[due.rank..difference.seat].map(award => award.party)
+    served = @older_awards(difference.round)[due.rank..difference.seat].map(award => award.party)
     unserved = awards.filter(award => award.rank == due.rank and not served.has(award.winner.party))
     return entrant_list(unserved.map(award => award.winner), round, @totals)
   }
@@ -207,11 +199,11 @@ fn Audit.decided_line(self, round: Round) -> Text? {
 // they're the difference.
 fn Audit.also_lines(self) -> Text {
   var lines = List<Text>()
-  for at, round in @exact.districts + [@exact.compensation] {
-    district: Size? = if at < @exact.districts.size { at } else { none }
-    if @decided_line(round) is some(line) { lines.push("in {@place(district)}, {line}") }
-    if @difference == (Difference { district, seat: round.seats_awarded() }) { continue }
-    if @waiting_line(round) is some(line) { lines.push("in {@place(district)}, {line}") }
+  for id in @exact.round_ids() {
+    round = @exact.round(id)
+    if @decided_line(round) is some(line) { lines.push("in {id.label(@totals)}, {line}") }
+    if @difference == (Difference { round: id, seat: round.seats_awarded() }) { continue }
+    if @waiting_line(round) is some(line) { lines.push("in {id.label(@totals)}, {line}") }
   }
 
   if @exact.seats_unfilled() > 0 {

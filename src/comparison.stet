@@ -5,10 +5,10 @@ import ./allocation { Allocation }
 import ./election { Party }
 import ./older { OlderAllocation, OlderAward }
 import ./round { Award, Round, ranks_never_fall }
+import ./round_id { RoundId }
 
-// The first award that differs. Its district is none in the compensation round, and its seat counts
-// from 0 within the round.
-pub data Difference { district: Size?, seat: Size }
+// The first award that differs. Its seat counts from 0 within the round.
+pub data Difference { round: RoundId, seat: Size }
 
 spec fn has_same_winners(round: Round, older: [OlderAward]) -> Bool {
   round.waiting() is none
@@ -49,12 +49,11 @@ pub spec fn every_award_agrees(exact: Allocation, older: OlderAllocation) -> Boo
 
 // Whether this award differs, and none before it does. The districts come before compensation.
 pub spec fn Difference.is_first(self, exact: Allocation, older: OlderAllocation) -> Bool {
-  if @district is some(at) {
-    at < exact.districts.size
+  match @round {
+    :district(at) => at < exact.districts.size
       and districts_agree(at, exact, older)
       and first_differs_at(@seat, exact.districts[at], older.districts[at])
-  } else {
-    districts_agree(exact.districts.size, exact, older)
+    :compensation => districts_agree(exact.districts.size, exact, older)
       and first_differs_at(@seat, exact.compensation, older.compensation)
   }
 }
@@ -82,12 +81,15 @@ pub fn first_difference(exact: Allocation, older: OlderAllocation) -> Difference
       and every at, round in exact.districts { has_same_winners(round, older.districts[at]) }
   }
 
-  for district, round in exact.districts {
-    seat = first_mismatch(round, older.districts[district]) else continue
-    return Difference { district, seat }
+  for at, round in exact.districts {
+    seat = first_mismatch(round, older.districts[at]) else continue
+    return Difference { round: :district(at), seat }
   }
 
-  Difference { district: none, seat: try first_mismatch(exact.compensation, older.compensation) }
+  Difference {
+    round: :compensation,
+    seat: try first_mismatch(exact.compensation, older.compensation),
+  }
 }
 
 // Parties that win together may come in any order. A waiting seat never matches, since the older

@@ -22,17 +22,17 @@ test "parties that win together may come in either order" {
 }
 
 test "the first award that differs is the one reported" {
-  expect against([1, 0, 2, 0], [0, 3]) == Difference { district: 0, seat: 0 }
-  expect against([0, 1, 1, 0], [3, 0]) == Difference { district: 0, seat: 2 }
-  expect against([0, 1, 0, 2], [3, 0]) == Difference { district: 0, seat: 2 }
-  expect against([0, 1, 2, 0], [0, 3]) == Difference { district: none, seat: 0 }
-  expect against([0, 1, 2, 0], [3, 1]) == Difference { district: none, seat: 1 }
+  expect against([1, 0, 2, 0], [0, 3]) == Difference { round: :district(0), seat: 0 }
+  expect against([0, 1, 1, 0], [3, 0]) == Difference { round: :district(0), seat: 2 }
+  expect against([0, 1, 0, 2], [3, 0]) == Difference { round: :district(0), seat: 2 }
+  expect against([0, 1, 2, 0], [0, 3]) == Difference { round: :compensation, seat: 0 }
+  expect against([0, 1, 2, 0], [3, 1]) == Difference { round: :compensation, seat: 1 }
 }
 
 test "a missing award and an extra one both differ" {
-  expect against([0, 1, 2], [3, 0, 0]) == Difference { district: 0, seat: 3 }
-  expect against([0, 1, 2, 0, 3], [0]) == Difference { district: 0, seat: 4 }
-  expect against([0, 1, 2, 0], []) == Difference { district: none, seat: 0 }
+  expect against([0, 1, 2], [3, 0, 0]) == Difference { round: :district(0), seat: 3 }
+  expect against([0, 1, 2, 0, 3], [0]) == Difference { round: :district(0), seat: 4 }
+  expect against([0, 1, 2, 0], []) == Difference { round: :compensation, seat: 0 }
 }
 
 test "a tied seat differs, whoever is given it" {
@@ -40,28 +40,29 @@ test "a tied seat differs, whoever is given it" {
   given = each(0..3)
   compensation = awards_to(if given == 2 { [] } else { [given] })
   expect first_difference(exact, OlderAllocation { districts: [[]], compensation })
-    == Difference { district: none, seat: 0 }
+    == Difference { round: :compensation, seat: 0 }
 }
 
 test "a wrong award is found wherever it's planted" (small: Small, place: u8) {
   exact = allocate(small.rules(), small.totals()) catch _ { return }
   if exact.seats_waiting() > 0 or exact.seats_awarded() == 0 { return }
 
-  var rounds = (exact.districts + [exact.compensation]).map(round => awards_to(round.winners()))
-  expect first_difference(exact, OlderAllocation {
-    districts: rounds[..2],
-    compensation: rounds[2],
-  }) is none
-
-  var round = 0, seat = Int(place) % exact.seats_awarded()
-  while seat >= rounds[round].size {
-    seat -= rounds[round].size
-    round += 1
+  var older = OlderAllocation {
+    districts: exact.districts.map(round => awards_to(round.winners())),
+    compensation: awards_to(exact.compensation.winners()),
   }
 
-  rounds[round][seat].party = 4
-  expect first_difference(exact, OlderAllocation {
-    districts: rounds[..2],
-    compensation: rounds[2],
-  }) == Difference { district: if round == 2 { none } else { round }, seat }
+  expect first_difference(exact, older) is none
+
+  seats = exact.round_ids().flat_map(round => {
+    List.filled_by(exact.round(round).seats_awarded(), seat => Difference { round, seat })
+  })
+
+  planted = seats[Int(place) % exact.seats_awarded()]
+  match planted.round {
+    :district(at) => older.districts[at][planted.seat].party = 4
+    :compensation => older.compensation[planted.seat].party = 4
+  }
+
+  expect first_difference(exact, older) == planted
 }

@@ -15,8 +15,8 @@ pub Decisions is Json
 // It names the whole tie, so that it can't outlive a recount that changes who's in it.
 pub data Decision { tied: List<Text>, winners: List<Text> }
 
-// Its district is none if the decision is for the compensation round.
-pub data BadDecision { district: Text?, misfit: Misfit }
+// It has the round's label and not its RoundId, since it may be a district that the election lacks.
+pub data BadDecision { round_label: Text, misfit: Misfit }
 
 pub type Misfit =
   | unknown_district
@@ -30,7 +30,6 @@ pub type Misfit =
 
 pub BadDecision is Shown {
   fn text(self) -> Text {
-    place = if @district is some(name) { "district {name}" } else { "compensation" }
     reason = match @misfit {
       :unknown_district => "the election has no such district"
       :no_tie => "that round has no tie"
@@ -43,7 +42,7 @@ pub BadDecision is Shown {
       :against_order(loser, winner) => "the order puts {loser} before the winner {winner}"
     }
 
-    "the decision for {place} can't be used: {reason}"
+    "the decision for {@round_label} can't be used: {reason}"
   }
 }
 

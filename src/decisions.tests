@@ -1,5 +1,6 @@
 import ./allocation { allocate }
 import ./fraction { Fraction }
+import ./round_id { RoundId }
 import ./samples { estonia, totals_of }
 
 const both: Str = embed "../examples/lots.json"
@@ -27,13 +28,11 @@ test "unknown, missing and repeated fields are refused" {
 }
 
 // A, B and C tie for both seats of the district, and so compensation waits. D has fewer votes.
-fn apply(tied: List<Text>, winners: List<Text>, round: Size = 0) -> Round {
+fn apply(tied: List<Text>, winners: List<Text>, round: RoundId = :district(0)) -> Round {
   totals = totals_of(3, [(2, [100, 100, 100, 99]), (0, [0, 0, 0, 0])])
   var rules = estonia()
   rules.remainder = Fraction { top: 1, bottom: 2 }
-  allocation = allocate(rules, totals)
-  rounds = allocation.districts + [allocation.compensation]
-  Decision { tied, winners }.apply(rounds[round], totals.parties)
+  Decision { tied, winners }.apply(allocate(rules, totals).round(round), totals.parties)
 }
 
 test "the order of a decision's names means nothing" {
@@ -43,8 +42,8 @@ test "the order of a decision's names means nothing" {
 }
 
 test "only a round's own tie can be decided" {
-  expect apply([], [], round: 1) fails Misfit.no_tie
-  expect apply(["A", "B", "C"], ["A"], round: 2) fails Misfit.waits_for_district
+  expect apply([], [], round: :district(1)) fails Misfit.no_tie
+  expect apply(["A", "B", "C"], ["A"], round: :compensation) fails Misfit.waits_for_district
 }
 
 test "a decision names just the parties in the tie, once each and as the election spells them" {

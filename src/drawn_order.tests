@@ -1,5 +1,6 @@
 import ./allocation { allocate }
 import ./fraction { Fraction }
+import ./round_id { RoundId }
 import ./samples { decision, estonia, letters, totals_of }
 
 const parties: List<Name> = ["A", "B", "C", "D", "E"]
@@ -8,11 +9,11 @@ fn order(names: Str) -> DrawnOrder { DrawnOrder.of(letters(names), parties) }
 
 // A, B, C and D tie for both seats of the first district, and so compensation waits. E has fewer
 // votes, and the second district has no tie.
-fn rounds() -> List<Round> {
+fn undecided(id: RoundId = :district(0)) -> Round {
   var rules = estonia()
   rules.remainder = Fraction { top: 1, bottom: 4 }
   allocation = allocate(rules, totals_of(3, [(2, [100, 100, 100, 100, 99]), (0, [0, 0, 0, 0, 0])]))
-  allocation.districts + [allocation.compensation]
+  allocation.round(id)
 }
 
 fn winners(round: Round) -> Text {
@@ -27,25 +28,25 @@ test "an order names each party at most once, as the election spells it" {
 
 test "a tie's seats go to those of its parties that come first" {
   (names, expected) = each(("ABCDE", "AB"), ("DBCAE", "BD"), ("ECADB", "AC"))
-  round = order(names).apply(rounds()[0], parties)
+  round = order(names).apply(undecided(), parties)
   expect winners(round) == expected and round.seats_decided() == 2 and round.ending is :decided(_)
 }
 
 test "a party that's left out comes after the listed ones" {
-  expect winners(order(each("DC", "DCB", "EDC")).apply(rounds()[0], parties)) == "CD"
+  expect winners(order(each("DC", "DCB", "EDC")).apply(undecided(), parties)) == "CD"
 }
 
 test "a tie stays open if the order would have to choose among parties that it leaves out" {
-  expect order(each("", "E", "C", "EC")).apply(rounds()[0], parties) == rounds()[0]
+  expect order(each("", "E", "C", "EC")).apply(undecided(), parties) == undecided()
 }
 
 test "a round with no tie of its own is left as it is" {
-  round = rounds()[each(1, 2)]
+  round = undecided(each(RoundId.district(1), RoundId.compensation))
   expect order("ABCDE").apply(round, parties) == round
 }
 
 fn check(names: Str, chosen: Str) {
-  order(names).check(decision("ABCD", chosen).apply(rounds()[0], parties), parties)
+  order(names).check(decision("ABCD", chosen).apply(undecided(), parties), parties)
 }
 
 test "a decision may follow the order, and choose among the parties that it leaves out" {

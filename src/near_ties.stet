@@ -38,5 +38,5 @@ fn decides_a_seat(boundary: Boundary, rules: Rules, elections: [Totals]) -> Bool
 // Returns who wins each round's seats, whatever the order, or none if the election is refused.
 fn winners(rules: Rules, totals: Totals) -> List<List<Party>>? {
   allocation = allocate(rules, totals) catch _ { return none }
-  (allocation.districts + [allocation.compensation]).map(round => round.winners().sorted())
+  allocation.round_ids().map(id => allocation.round(id).winners().sorted())
 }

@@ -5,7 +5,7 @@ import ./decisions { Decision, Decisions }
 import ./election { Party, Seats, Votes }
 import ./election_rules { Divisors, QuotaFormula, Rules, Thresholds }
 import ./fraction { Fraction }
-import ./round { Round, Waiting }
+import ./round { Waiting }
 import ./totals { DistrictTotals, Totals }
 
 const estonia_json: Str = embed "../examples/estonia.json"
@@ -82,19 +82,18 @@ pub fn draw_lots(rules: Rules, totals: Totals, seed: Int) -> List<Decisions> {
   loop {
     steps.push(decisions)
     allocation = hold_rounds(rules, totals, decisions)
-    rounds: List<Round> = allocation.districts + [allocation.compensation]
-    open = List
-      .filled_by(rounds.size, at => at)
-      .filter(at => rounds[at].ending is :waiting(Waiting { cause: :tie, .. }))
-    at = rng.choice(open) else return steps
-    :waiting(tie) = rounds[at].ending else panic("the round has a tie")
+    open = allocation.round_ids().filter(id => {
+      allocation.round(id).ending is :waiting(Waiting { cause: :tie, .. })
+    })
+
+    id = rng.choice(open) else return steps
+    :waiting(tie) = allocation.round(id).ending else panic("the round has a tie")
     var tied = tie.leaders.map(leader => "{totals.parties[leader.party]}")
     rng.shuffle(edit tied)
     drawn = Decision { tied, winners: tied[..tie.seats] }
-    if totals.districts.get(at) is some(district) {
-      decisions.districts[district.name] = drawn
-    } else {
-      decisions.compensation = drawn
+    match id {
+      :district(at) => decisions.districts[totals.districts[at].name] = drawn
+      :compensation => decisions.compensation = drawn
     }
   }
 }
