@@ -141,33 +141,56 @@ fn possible_holdings(districts: [Outcome], party_count: Size) -> List<List<Int>>
   holdings
 }
 
-test "every award matches the model's, however the district ties are decided" (small: Small) {
-  (rules, totals) = (small.rules(), small.totals())
-  districts = List.filled_by(totals.districts.size, at => model.district(rules, totals, at))
-  holdings = possible_holdings(districts, totals.parties.size)
-  allocation = allocate(rules, totals) catch _ {
-    expect holdings[0].sum() < totals.council_seats
-    expect model.compensation(rules, totals, holdings[0])
-      == Outcome { won: [], tied: [], tied_seats: 0 }
-    return
-  }
+// `settle` does to the model's outcome of a round what the decisions or the order should do.
+fn expect_matches_model(
+  allocation: Allocation,
+  rules: Rules,
+  totals: Totals,
+  settle: fn(Outcome, RoundId) -> Outcome,
+) {
+  districts = List.filled_by(totals.districts.size, at => {
+    settle(model.district(rules, totals, at), :district(at))
+  })
 
   expect allocation.districts.map(round => outcome_of(round)) == districts
   found = outcome_of(allocation.compensation)
+  holdings = possible_holdings(districts, totals.parties.size)
   for held in holdings {
     expected = model.compensation(rules, totals, held)
     if allocation.compensation.ending is :waiting(Waiting { cause: :earlier_tie, .. }) {
       expect holdings.size > 1 and expected.won.first_items(found.won.size) == found.won
     } else {
-      expect found == expected
+      expect found == settle(expected, :compensation)
     }
   }
+
+  expect allocation.seats_awarded() + allocation.seats_waiting() == totals.council_seats
 }
 
 fn expect_awards_kept(before: Allocation, after: Allocation) {
   for id in before.round_ids() {
     earlier = before.round(id).all_awards()
     expect after.round(id).all_awards().first_items(earlier.size) == earlier
+  }
+}
+
+test "every award matches the model's, however the district ties are decided" (small: Small) {
+  (rules, totals) = (small.rules(), small.totals())
+  allocation = allocate(rules, totals) catch _ {
+    districts = List.filled_by(totals.districts.size, at => model.district(rules, totals, at))
+    held = possible_holdings(districts, totals.parties.size)[0]
+    expect held.sum() < totals.council_seats
+    expect model.compensation(rules, totals, held) == Outcome { won: [], tied: [], tied_seats: 0 }
+    return
+  }
+
+  expect_matches_model(allocation, rules, totals, (outcome, _) => outcome)
+}
+
+fn decision_for(id: RoundId, decisions: Decisions, totals: Totals) -> Decision? {
+  match id {
+    :district(at) => decisions.districts.get(totals.districts[at].name)
+    :compensation => decisions.compensation
   }
 }
 
@@ -186,26 +209,11 @@ test "as decisions arrive, awards match the model's, and none is taken back" (
   var before = allocate(rules, totals) catch NobodyQualifies(_) { return }
   for decisions in draw_lots(rules, totals, seed) {
     allocation = allocate(rules, totals, decisions)
-    districts = List.filled_by(2, at => {
-      made = decisions.districts.get(totals.districts[at].name)
-      after_decision(model.district(rules, totals, at), made, totals)
+    expect_matches_model(allocation, rules, totals, (outcome, id) => {
+      after_decision(outcome, decision_for(id, decisions, totals), totals)
     })
 
-    expect allocation.districts.map(round => outcome_of(round)) == districts
-    found = outcome_of(allocation.compensation)
-    holdings = possible_holdings(districts, totals.parties.size)
-    for held in holdings {
-      expected = model.compensation(rules, totals, held)
-      if allocation.compensation.ending is :waiting(Waiting { cause: :earlier_tie, .. }) {
-        expect holdings.size > 1 and expected.won.first_items(found.won.size) == found.won
-      } else {
-        expect found == after_decision(expected, decisions.compensation, totals)
-      }
-    }
-
     expect_awards_kept(before, allocation)
-
-    expect allocation.seats_awarded() + allocation.seats_waiting() == totals.council_seats
     before = allocation
   }
 
@@ -223,22 +231,8 @@ test "as an order grows, awards match the model's, and none is taken back" (
   for listed in 0..=4 {
     (order, names) = draw_order(listed, seed)
     allocation = allocate(rules, totals, Decisions { order: names })
-    districts = List.filled_by(2, at => model.district(rules, totals, at).after_order(order))
-    expect allocation.districts.map(round => outcome_of(round)) == districts
-    found = outcome_of(allocation.compensation)
-    holdings = possible_holdings(districts, totals.parties.size)
-    for held in holdings {
-      expected = model.compensation(rules, totals, held)
-      if allocation.compensation.ending is :waiting(Waiting { cause: :earlier_tie, .. }) {
-        expect holdings.size > 1 and expected.won.first_items(found.won.size) == found.won
-      } else {
-        expect found == expected.after_order(order)
-      }
-    }
-
+    expect_matches_model(allocation, rules, totals, (outcome, _) => outcome.after_order(order))
     expect_awards_kept(before, allocation)
-
-    expect allocation.seats_awarded() + allocation.seats_waiting() == totals.council_seats
     if plain.seats_waiting() == 0 { expect allocation == plain }
     if listed >= 3 { expect allocation.seats_waiting() == 0 }
     before = allocation
@@ -298,6 +292,19 @@ fn shuffle(totals: Totals, seed: Int) -> Totals {
   }
 }
 
+fn expect_same_when_shuffled(rules: Rules, totals: Totals, decisions: Decisions, seed: Int) {
+  shuffled = shuffle(totals, seed)
+  first = allocate(rules, totals, decisions) catch NobodyQualifies(_) {
+    expect allocate(rules, shuffled, decisions) fails NobodyQualifies {}
+    return
+  }
+
+  second = allocate(rules, shuffled, decisions)
+  expect by_name(first.compensation, totals) == by_name(second.compensation, shuffled)
+  expect first.districts.map(round => by_name(round, totals))
+    == second.districts.reversed().map(round => by_name(round, shuffled))
+}
+
 test "the order of the parties and the districts changes nothing" (small: Small, seed: Int) {
   expect_same_when_shuffled(small.rules(), small.totals(), Decisions {}, seed)
 }
@@ -317,17 +324,4 @@ test "nor does it under a drawn order, whoever is left out" (
 ) {
   decisions = Decisions { order: draw_order(listed, seeds.0).1 }
   expect_same_when_shuffled(small.rules(), small.level_totals(copies), decisions, seeds.1)
-}
-
-fn expect_same_when_shuffled(rules: Rules, totals: Totals, decisions: Decisions, seed: Int) {
-  shuffled = shuffle(totals, seed)
-  first = allocate(rules, totals, decisions) catch NobodyQualifies(_) {
-    expect allocate(rules, shuffled, decisions) fails NobodyQualifies {}
-    return
-  }
-
-  second = allocate(rules, shuffled, decisions)
-  expect by_name(first.compensation, totals) == by_name(second.compensation, shuffled)
-  expect first.districts.map(round => by_name(round, totals))
-    == second.districts.reversed().map(round => by_name(round, shuffled))
 }
