@@ -2,7 +2,9 @@ import random
 import ./fraction { Fraction }
 import ./model { Outcome }
 import ./round { Waiting }
-import ./samples { Few, OneToFour, Small, decision, draw_lots, draw_order, estonia, totals_of }
+import ./samples {
+  Few, OneToFour, SmallElection, decision, draw_lots, draw_order, estonia, totals_of,
+}
 
 test "seats that the districts leave go to compensation, where district seats skip divisors" {
   allocation = allocate(estonia(), totals_of(6, [(4, [450, 340, 170, 40])]))
@@ -174,7 +176,9 @@ fn expect_awards_kept(before: Allocation, after: Allocation) {
   }
 }
 
-test "every award matches the model's, however the district ties are decided" (small: Small) {
+test "every award matches the model's, however the district ties are decided" (
+  small: SmallElection,
+) {
   (rules, totals) = (small.rules(), small.totals())
   allocation = allocate(rules, totals) catch _ {
     districts = List.filled_by(totals.districts.size, at => model.district(rules, totals, at))
@@ -201,7 +205,7 @@ fn after_decision(outcome: Outcome, made: Decision?, totals: Totals) -> Outcome 
 }
 
 test "as decisions arrive, awards match the model's, and none is taken back" (
-  small: Small,
+  small: SmallElection,
   copies: OneToFour,
   seed: Int,
 ) {
@@ -221,7 +225,7 @@ test "as decisions arrive, awards match the model's, and none is taken back" (
 }
 
 test "as an order grows, awards match the model's, and none is taken back" (
-  small: Small,
+  small: SmallElection,
   copies: OneToFour,
   seed: Int,
 ) {
@@ -248,7 +252,7 @@ fn is_allowed(made: Decision?, order: [Party], totals: Totals) -> Bool {
 }
 
 test "decisions are refused just when the model's order rules one out" (
-  small: Small,
+  small: SmallElection,
   copies: OneToFour,
   listed: Few,
   seeds: (Int, Int),
@@ -305,11 +309,14 @@ fn expect_same_when_shuffled(rules: Rules, totals: Totals, decisions: Decisions,
     == second.districts.reversed().map(round => by_name(round, shuffled))
 }
 
-test "the order of the parties and the districts changes nothing" (small: Small, seed: Int) {
+test "the order of the parties and the districts changes nothing" (
+  small: SmallElection,
+  seed: Int,
+) {
   expect_same_when_shuffled(small.rules(), small.totals(), Decisions {}, seed)
 }
 
-test "nor does it once ties are decided" (small: Small, copies: OneToFour, seed: Int) {
+test "nor does it once ties are decided" (small: SmallElection, copies: OneToFour, seed: Int) {
   (rules, totals) = (small.rules(), small.level_totals(copies))
   for decisions in draw_lots(rules, totals, seed) {
     expect_same_when_shuffled(rules, totals, decisions, seed)
@@ -317,7 +324,7 @@ test "nor does it once ties are decided" (small: Small, copies: OneToFour, seed:
 }
 
 test "nor does it under a drawn order, whoever is left out" (
-  small: Small,
+  small: SmallElection,
   copies: OneToFour,
   listed: Few,
   seeds: (Int, Int),

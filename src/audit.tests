@@ -2,7 +2,7 @@ import ./fraction { Fraction }
 import ./invention { Scale, invent }
 import ./model
 import ./older { Older }
-import ./samples { OneToFour, Small, decision, draw_lots, estonia, totals_of }
+import ./samples { OneToFour, SmallElection, decision, draw_lots, estonia, totals_of }
 
 test "a remainder of exactly three quarters is lost to rounding" {
   audit = Audit.of(estonia(), totals_of(7, [(7, [506, 1000, 518])]))
@@ -57,7 +57,7 @@ test "a tie after the first difference is reported, and isn't counted as a lost 
 }
 
 test "each waiting seat and district tie is reported once, wherever the first difference is" (
-  small: Small,
+  small: SmallElection,
   first_winners: List<Party>,
 ) {
   (rules, totals) = (small.rules(), small.totals())
@@ -138,7 +138,7 @@ test "other differences around a decided tie keep their effects" {
 }
 
 test "every report lists the decided ties, in round order among the waiting seats" (
-  small: Small,
+  small: SmallElection,
   copies: OneToFour,
   seed: Int,
   first_winners: List<Party>?,
@@ -169,7 +169,7 @@ test "every report lists the decided ties, in round order among the waiting seat
 }
 
 // A rule that older.py passed on wrongly would be reported as the older module's mistake.
-test "far from any tie, the two agree under every kind of rule" (small: Small) {
+test "far from any tie, the two agree under every kind of rule" (small: SmallElection) {
   for number in 1..=6 {
     election = invent(Scale { seats: 31, votes: 1_000_000_000_000 }, 1, number)
     audit = Audit.of(

@@ -1,6 +1,6 @@
 import ./allocation { allocate }
 import ./election { Party }
-import ./samples { Small, estonia, totals_of }
+import ./samples { SmallElection, estonia, totals_of }
 
 fn awards_to(parties: [Party]) -> List<OlderAward> {
   parties.map(party => OlderAward { party, figure: 0.0 })
@@ -43,7 +43,7 @@ test "a tied seat differs, whoever is given it" {
     == Difference { round: :compensation, seat: 0 }
 }
 
-test "a wrong award is found wherever it's planted" (small: Small, place: u8) {
+test "a wrong award is found wherever it's planted" (small: SmallElection, place: u8) {
   exact = allocate(small.rules(), small.totals()) catch _ { return }
   if exact.seats_waiting() > 0 or exact.seats_awarded() == 0 { return }
 

@@ -3,7 +3,7 @@ import ./election { Seats, Votes }
 import ./election_rules { QuotaFormula, Thresholds }
 import ./fraction { Fraction, Positive }
 import ./model
-import ./samples { Small, estonia }
+import ./samples { SmallElection, estonia }
 
 fn overall_votes(totals: Totals) -> List<Votes> {
   List.filled_by(totals.parties.size, party => totals.votes_for(party))
@@ -111,7 +111,7 @@ test "a compensation threshold above a half is tried, though nobody qualifies ju
 type Hundredths = Int where 1 <= it <= 100
 
 test "with no threshold in the way, every quota and every pair of divisors gets a near tie" (
-  small: Small,
+  small: SmallElection,
   remainder: Hundredths,
 ) {
   var rules = small.rules()
@@ -129,7 +129,7 @@ type FewSeats = Seats where 1 <= it <= 4
 type Thousandths = Int where 2 <= it < 500
 
 test "in a council of any size, the vote that takes P1 to a threshold wins it a seat in that round" (
-  small: Small,
+  small: SmallElection,
   district: Thousandths,
   compensation: Thousandths,
   seats: FewSeats,
@@ -158,7 +158,7 @@ test "in a council of any size, the vote that takes P1 to a threshold wins it a 
 }
 
 test "each near tie is a vote apart, and keeps to the scale" (
-  small: Small,
+  small: SmallElection,
   seats: FewSeats,
   votes: Positive,
 ) {
@@ -221,7 +221,7 @@ type Tenths = Int where 0 <= it <= 10
 type FewVotes = Int where 1 <= it <= 300  // The model's powers overflow with many more.
 
 test "the model finds each near tie's totals on both sides of its boundary, with different winners" (
-  small: Small,
+  small: SmallElection,
   district: Tenths,
   compensation: Tenths,
   seats: FewSeats,
@@ -290,7 +290,7 @@ type SomeSeats = Seats where 1 <= it <= 20
 type SomeVotes = Int where 1 <= it <= 3000
 
 test "a quota is tried once at each closest total, for fifty sizes if its district is small" (
-  small: Small,
+  small: SmallElection,
   remainder: Hundredths,
   seats: SomeSeats,
   held: Seats,

@@ -24,7 +24,7 @@ pub fn totals_of(council_seats: Seats, districts: [(Seats, List<Votes>)]) -> Tot
 }
 
 // An election for tests to generate. Its numbers are so small that ties are common.
-pub data Small {
+pub data SmallElection {
   districts: [(Few, [Handful; 4]); 2],
   extra_seats: Few,
   threshold_tenths: (Few, Few),
@@ -45,7 +45,7 @@ pub table Power | top: Int | bottom: Int {
   estonian      | 9        | 10
 }
 
-pub fn Small.rules(self) -> Rules {
+pub fn SmallElection.rules(self) -> Rules {
   Rules {
     thresholds: Thresholds {
       district: Fraction.reduced(@threshold_tenths.0, 10),
@@ -61,7 +61,7 @@ pub fn Small.rules(self) -> Rules {
   }
 }
 
-pub fn Small.totals(self) -> Totals {
+pub fn SmallElection.totals(self) -> Totals {
   totals_of(
     @districts.sum(district => district.0) + @extra_seats,
     @districts.map(((seats, votes)) => (Seats(seats), votes.map(each => Votes(each)))),
@@ -107,7 +107,7 @@ pub fn draw_order(listed: Few, seed: Int) -> (List<Party>, List<Text>) {
 }
 
 // Makes ties commoner still, by giving some parties the same votes as A.
-pub fn Small.level_totals(self, copies: OneToFour) -> Totals {
+pub fn SmallElection.level_totals(self, copies: OneToFour) -> Totals {
   var totals = @totals()
   for edit district in totals.districts {
     for party in 1..copies { district.votes[party] = district.votes[0] }

@@ -1,4 +1,4 @@
-type Small = Int where 1 <= it <= 60
+type OneToSixty = Int where 1 <= it <= 60
 
 fn against(split: Split, top: Int, bottom: Int) -> Int {
   Int((i128(split.votes) * bottom - i128(top) * split.total).sign())
@@ -14,7 +14,7 @@ expect votes_around(100, 0, 1) == [0, 1]
 expect votes_around(100, 1, 1) == [99, 100]
 expect votes_around(Int.max_value(), 1, 2) == [Int.max_value() / 2, Int.max_value() / 2 + 1]
 
-test "no split within the limit is closer" (top: Small, rest: Small, limit: Small) {
+test "no split within the limit is closer" (top: OneToSixty, rest: OneToSixty, limit: OneToSixty) {
   bottom = top + rest
   found = closest(limit, split => against(split, top, bottom))
   expect found.all(split => split.total <= limit)

@@ -1,4 +1,4 @@
-import ./samples { Small }
+import ./samples { SmallElection }
 
 const town: Str = embed "../examples/town.json"
 
@@ -35,6 +35,6 @@ test "totals that give one party's votes to another are refused" {
   expect Totals.from_older_module(Election.parse(town)) fails BadAnswer.wrong_totals
 }
 
-test "totals that are made into an election come back the same" (small: Small) {
+test "totals that are made into an election come back the same" (small: SmallElection) {
   expect Totals.from_older_module(small.totals().as_election()) == small.totals()
 }
