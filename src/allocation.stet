@@ -422,8 +422,8 @@ fn decide(
     fail BadDecision { round_label: id.label(totals), misfit }
   }
 
-  order.check(decided, totals.parties) catch misfit {
-    fail BadDecision { round_label: id.label(totals), misfit }
+  if order.find_breach(decided, totals.parties) is some(breach) {
+    fail BadDecision { round_label: id.label(totals), misfit: :against_order(breach) }
   }
 
   decided

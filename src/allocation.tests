@@ -265,7 +265,7 @@ test "decisions are refused just when the model's order rules one out" (
     if made.find_where(one => not is_allowed(one, order, totals)) is some(at) {
       label = ["district 1", "district 2", "compensation"][at]
       _ = hold_rounds(rules, totals, both) catch BadDecision(bad) {
-        expect bad.round_label == label and bad.misfit is :against_order(_, _)
+        expect bad.round_label == label and bad.misfit is :against_order(_)
         continue
       }
 

@@ -1,6 +1,6 @@
 // The committee's tie decisions, as the user enters them in a JSON file.
 import json { Json }
-import ./drawn_order { begins_with }
+import ./drawn_order { Breach, begins_with }
 import ./election { Name, Party, Seats }
 import ./round { Entrant, Round, counts_once }
 
@@ -26,7 +26,7 @@ pub type Misfit =
   | winner_count(given: Size, seats: Seats)
   | repeated_winner(Text)
   | untied_winner(Text)
-  | against_order(loser: Text, winner: Text)
+  | against_order(Breach)
 
 pub BadDecision is Shown {
   fn text(self) -> Text {
@@ -39,7 +39,7 @@ pub BadDecision is Shown {
         "it has {given.with_noun("winner", "winners")} for {seats.with_noun("seat", "seats")}"
       :repeated_winner(name) => "the winner {name} is named twice"
       :untied_winner(name) => "the winner {name} isn't in the tie"
-      :against_order(loser, winner) => "the order puts {loser} before the winner {winner}"
+      :against_order(breach) => "the order puts {breach.loser} before the winner {breach.winner}"
     }
 
     "the decision for {@round_label} can't be used: {reason}"

@@ -1,7 +1,6 @@
 // An order of the parties, which the committee draws once and uses for every tie in the count.
 part proofs/drawn_order
 
-import ./decisions { Misfit }
 import ./election { Name, Party }
 import ./round { Entrant, Round, counts_once }
 
@@ -106,15 +105,18 @@ pub fn DrawnOrder.apply(self, take round: Round, parties: [Name]) -> Round {
   round.decided_for(listed[..tie.seats])
 }
 
-// Fails with a Misfit if the round's tie was decided against this order.
-pub fn DrawnOrder.check(self, round: Round, parties: [Name]) {
-  claim succeeds == keeps_order(round, @names, parties)
+// A tie's loser that comes before one of its winners.
+pub data Breach { loser: Name, winner: Name }
 
-  :decided(tie) = round.ending else return
+// If the round's tie was decided against this order, returns its first loser and its last winner.
+pub fn DrawnOrder.find_breach(self, round: Round, parties: [Name]) -> Breach? {
+  claim (result is none) == keeps_order(round, @names, parties)
+
+  :decided(tie) = round.ending else return none
   winners = tie.winners.map(winner => winner.party)
-  last = winners.max_by(party => @place(parties[party])) else return
+  last = winners.max_by(party => @place(parties[party])) else return none
   ahead = tie.leaders.filter(leader => @place(parties[leader.party]) < @place(parties[last]))
   losers = ahead.map(leader => leader.party).filter(party => not winners.has(party))
-  first = losers.min_by(party => @place(parties[party])) else return
-  fail Misfit.against_order(parties[first], parties[last])
+  first = losers.min_by(party => @place(parties[party])) else return none
+  Breach { loser: parties[first], winner: parties[last] }
 }

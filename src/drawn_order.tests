@@ -45,21 +45,21 @@ test "a round with no tie of its own is left as it is" {
   expect order("ABCDE").apply(round, parties) == round
 }
 
-fn check(names: Str, chosen: Str) {
-  order(names).check(decision("ABCD", chosen).apply(undecided(), parties), parties)
+fn breach(names: Str, chosen: Str) -> Breach? {
+  order(names).find_breach(decision("ABCD", chosen).apply(undecided(), parties), parties)
 }
 
 test "a decision may follow the order, and choose among the parties that it leaves out" {
   (names, chosen) =
     each(("DBCA", "BD"), ("EDB", "DB"), ("C", "CA"), ("C", "DC"), ("E", "BD"), ("", "BD"))
-  check(names, chosen)
+  expect breach(names, chosen) is none
 }
 
 test "a decision can't pass over a party that comes before one of its winners" {
-  expect check("DBCA", "CD") fails Misfit.against_order("B", "C")
-  expect check("DBCA", "AC") fails Misfit.against_order("D", "A")
-  expect check("DB", "AD") fails Misfit.against_order("B", "A")
+  expect breach("DBCA", "CD") == Breach { loser: "B", winner: "C" }
+  expect breach("DBCA", "AC") == Breach { loser: "D", winner: "A" }
+  expect breach("DB", "AD") == Breach { loser: "B", winner: "A" }
 
   // This order can't decide the tie by itself, but C is still due one of the seats.
-  expect check("C", each("AB", "BA")) fails Misfit.against_order("C", "A")
+  expect breach("C", each("AB", "BA")) == Breach { loser: "C", winner: "A" }
 }
