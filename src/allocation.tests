@@ -285,13 +285,13 @@ fn by_name(round: Round, totals: Totals) -> (List<(Int, Text)>, List<Text>, Int)
 }
 
 fn shuffle(totals: Totals, seed: Int) -> Totals {
-  var order: List<Party> = [0, 1, 2, 3], rng = random.new(seed)
-  rng.shuffle(edit order)
+  var shuffled: List<Party> = [0, 1, 2, 3], rng = random.new(seed)
+  rng.shuffle(edit shuffled)
   Totals {
     council_seats: totals.council_seats,
-    parties: order.map(party => totals.parties[party]),
+    parties: shuffled.map(party => totals.parties[party]),
     districts: totals.districts.reversed().map(district => {
-      DistrictTotals { ..district, votes: order.map(party => district.votes[party]) }
+      DistrictTotals { ..district, votes: shuffled.map(party => district.votes[party]) }
     }),
   }
 }
@@ -309,10 +309,7 @@ fn expect_same_when_shuffled(rules: Rules, totals: Totals, decisions: Decisions,
     == second.districts.reversed().map(round => by_name(round, shuffled))
 }
 
-test "the order of the parties and the districts changes nothing" (
-  small: SmallElection,
-  seed: Int,
-) {
+test "shuffling the parties and the districts changes nothing" (small: SmallElection, seed: Int) {
   expect_same_when_shuffled(small.rules(), small.totals(), Decisions {}, seed)
 }
 

@@ -1,6 +1,6 @@
 // One round of an allocation: a district, or the compensation round. Both give each seat in turn to
 // the party with the highest figure.
-part proofs/round, proofs/round_decisions, proofs/round_order
+part proofs/round, proofs/round_decisions, proofs/round_shuffle
 
 import ./election { Party, Seats, Votes }
 import ./figure { Figure, highest, is_highest }
@@ -321,7 +321,7 @@ pub spec fn Round.is_last_leader(self, party: Party) -> Bool {
 
 // However its entrants are shuffled, a round gives each the same seats, and names it in the same
 // tie. Only a decision can tell them apart.
-pub proof fn order_settles_nothing(first: Round, second: Round, one: Entrant, twin: Entrant) {
+pub proof fn shuffling_settles_nothing(first: Round, second: Round, one: Entrant, twin: Entrant) {
   require first.contest.is_shuffle_of(second.contest)
   require first.contest.entrants.has(one), second.contest.entrants.has(twin)
   require first.contest.position_of(one) == second.contest.position_of(twin)

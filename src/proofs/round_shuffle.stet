@@ -1,4 +1,4 @@
-// Lemmas that show that the order of a round's entrants doesn't matter. Two rounds of shuffled
+// Lemmas that show that shuffling a round's entrants changes nothing. Two rounds of shuffled
 // contests stay level, rank by rank, and so they end together.
 part of round
 
