@@ -2,8 +2,9 @@
 import unicode { Align }
 import ./allocation { Allocation }
 import ./figure { Figure }
-import ./round { DecidedTie, Entrant, Round }
+import ./round { Round }
 import ./totals { Totals }
+import ./wording { entrant_list, name_list, seat_count }
 
 pub fn write(allocation: Allocation, totals: Totals) -> Text {
   var sections = List<Text>()
@@ -28,33 +29,6 @@ pub fn write(allocation: Allocation, totals: Totals) -> Text {
   sections.join("\n")
 }
 
-pub fn seat_count(seats: Int) -> Text {
-  if seats == 1 { "1 seat" } else { "{seats} seats" }
-}
-
-// Lists parties with their figures, as in "Oak (491 / 2^0.9)", in order of their names.
-pub fn entrant_list(entrants: [Entrant], round: Round, totals: Totals) -> Text {
-  entrants.map(entrant => with_figure(entrant, round, totals)).sorted().join(", ")
-}
-
-fn with_figure(entrant: Entrant, round: Round, totals: Totals) -> Text {
-  "{totals.parties[entrant.party]} ({round.contest.method.formula(entrant.votes, entrant.held)})"
-}
-
-// The parties in a decided tie, with their figures, and the names of its winners.
-pub data DecidedLists { tied: Text, winners: Text }
-
-// Both lists are sorted by the names alone. `entrant_list` sorts the figures along with them, which
-// puts "Oak & Ash" before "Oak", so it could disagree with the list of winners.
-pub fn decided_lists(tie: DecidedTie, round: Round, totals: Totals) -> DecidedLists {
-  tied = tie.leaders.sorted_by(leader => totals.parties[leader.party][..])
-  winners = tie.winners.map(winner => totals.parties[winner.party])
-  DecidedLists {
-    tied: tied.map(leader => with_figure(leader, round, totals)).join(", "),
-    winners: winners.sorted().join(", "),
-  }
-}
-
 // Parties that win together share a line, since neither comes before the other.
 fn round_lines(round: Round, totals: Totals) -> Text {
   var lines = ""
@@ -75,9 +49,11 @@ fn round_lines(round: Round, totals: Totals) -> Text {
       lines.add("  {seat_numbers(round.earned.size, waiting.seats)}: {cause} {leaders}\n")
     }
     :decided(tie) => {
-      lists = decided_lists(tie, round, totals)
+      tied = entrant_list(tie.leaders, round, totals, sort_key: :name)
       seats = seat_numbers(round.earned.size, tie.winners.size)
-      lines.add("  {seats}: DECIDED for {lists.winners}, in a tie between {lists.tied}\n")
+      lines.add(
+        "  {seats}: DECIDED for {name_list(tie.winners, totals)}, in a tie between {tied}\n"
+      )
     }
   }
 

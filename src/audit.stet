@@ -1,6 +1,5 @@
 // One election, allocated both ways, and a report of how the two compare.
 import ./allocation { Allocation, NobodyQualifies, hold_rounds, waiting_in }
-import ./allocation_report { decided_lists, entrant_list, seat_count }
 import ./comparison { Difference, every_award_agrees, first_difference }
 import ./decisions { Decisions }
 import ./election { Party }
@@ -9,6 +8,7 @@ import ./older { Older, OlderAllocation, OlderAward }
 import ./round { Round }
 import ./round_id { RoundId }
 import ./totals { Totals }
+import ./wording { entrant_list, name_list, seat_count }
 
 pub type Audit {
   totals: Totals,
@@ -191,8 +191,9 @@ fn Audit.waiting_line(self, round: Round) -> Text? {
 
 fn Audit.decided_line(self, round: Round) -> Text? {
   :decided(tie) = round.ending else return none
-  lists = decided_lists(tie, round, @totals)
-  "a tie for {seat_count(tie.winners.size)} between {lists.tied}, decided for {lists.winners}"
+  tied = entrant_list(tie.leaders, round, @totals, sort_key: :name)
+  winners = name_list(tie.winners, @totals)
+  "a tie for {seat_count(tie.winners.size)} between {tied}, decided for {winners}"
 }
 
 // Has a line for each decided tie, and for each round whose last seats aren't awarded, unless
