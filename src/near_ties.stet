@@ -1,6 +1,8 @@
 // Builds elections that are as close to a boundary of the rules as whole votes allow.
 import ./allocation { allocate }
 import ./boundary { Boundary }
+import ./boundary_elections { elections_around }
+import ./boundary_totals { close_totals }
 import ./election { Party }
 import ./election_rules { Rules }
 import ./invention { Scale }
@@ -14,8 +16,8 @@ pub fn build(rules: Rules, scale: Scale) -> List<NearTie> {
 
   var near_ties = List<NearTie>()
   for boundary in Boundary.up_to(scale.seats) {
-    for total in boundary.close_totals(rules, scale.votes) {
-      elections = boundary.elections(rules, total)
+    for total in close_totals(boundary, rules, scale.votes) {
+      elections = elections_around(boundary, rules, total)
       if decides_a_seat(boundary, rules, elections) {
         near_ties.push(NearTie { boundary, elections })
       }

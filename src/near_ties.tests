@@ -95,7 +95,7 @@ test "a quota is left out if the election just short of it is refused" {
   rules.quota = :droop
   rules.remainder = Fraction.whole(1)
   rules.thresholds.compensation = Fraction { top: 1, bottom: 2 }
-  expect Boundary.quota(1, 0).close_totals(rules, 8) == [7, 5, 3, 1]
+  expect close_totals(:quota(1, 0), rules, 8) == [7, 5, 3, 1]
 
   kept = votes_at(:quota(1, 0), rules, Scale { seats: 1, votes: 8 })
   expect kept.map(votes => votes.sum()) == [5, 5, 5, 3, 3, 3, 1, 1]
@@ -282,7 +282,7 @@ fn expect_quota_totals(rules: Rules, seats: Int, held: Int, votes: Positive) {
     if size > 0 { expected.extend(searched_totals(rules, seats, held, size)) }
   }
 
-  tried = Boundary.quota(seats, held).close_totals(rules, votes)
+  tried = close_totals(:quota(seats, held), rules, votes)
   expect tried.map(total => Int(total)).sorted() == expected.keys().sorted()
 }
 
