@@ -14,10 +14,11 @@ import ./totals { DistrictTotals, Totals }
 const most_sharers = 1000
 
 // Returns the elections around the boundary, each of which moves one more vote from P2 to P1.
+// `total` is all of the votes in each, as `close_totals` chooses it.
 pub fn elections_around(boundary: Boundary, rules: Rules, total: Positive) -> List<Totals> {
   claim if result.size >= 2 { boundary.is_crossed_by(result, rules) }
 
-  splits = around(total, split => boundary.side(rules, split))
+  splits = around(votes_to_split(boundary, total), split => boundary.side(rules, split))
 
   // A proof can't tell that a closure's call returned, so this repeats one of the search's calls.
   if splits.size >= 2 { _ = boundary.side(rules, splits[1]) }
@@ -26,7 +27,7 @@ pub fn elections_around(boundary: Boundary, rules: Rules, total: Positive) -> Li
   prove if splits.size >= 2 { boundary.is_met_by(splits[1], rules) }
   others: List<Votes> = match boundary {
     :quota(seats, held) => wasted_votes(rules, seats, held, splits[splits.size - 1])
-    :last_district_seat(seats) => List.filled(seats - 1, total / 2)
+    :last_district_seat(seats) => List.filled(seats - 1, level_votes(seats, total))
     :compensation_threshold(seats) => small_rivals(rules, seats, splits[0])
     :district_threshold(_) | :divisors(_, _) => []
   }
@@ -47,6 +48,15 @@ pub fn elections_around(boundary: Boundary, rules: Rules, total: Positive) -> Li
 
   elections
 }
+
+// For a district's last seat, only P1's and P2's votes are split, since the other parties have to
+// stay level. Anywhere else, the split is between P1 and all of the rest.
+fn votes_to_split(boundary: Boundary, total: Positive) -> Positive {
+  if boundary is :last_district_seat(seats) { 2 * level_votes(seats, total) } else { total }
+}
+
+// Returns each party's votes, when there's one party more than seats and all are level.
+fn level_votes(seats: Seats, total: Positive) -> Votes { total / (seats + 1) }
 
 // P1 has the `fewest` votes in the near tie's first election. `others` has the votes of the parties
 // after P1 and P2.

@@ -172,6 +172,13 @@ test "each near tie is a vote apart, and keeps to the scale" (
   }
 }
 
+test "a boundary's total is all of the votes in each of its elections" {
+  boundary = each(Boundary.up_to(3))
+  for total in close_totals(boundary, estonia(), each(4, 503)) {
+    expect elections_around(boundary, estonia(), total).all(totals => totals.all_votes() == total)
+  }
+}
+
 // Works out from the votes alone whether P1 has got as far as the boundary.
 fn has_reached(boundary: Boundary, rules: Rules, totals: Totals) -> Bool {
   votes = totals.districts[0].votes
