@@ -17,62 +17,62 @@
 8. Nothing that's given on the command line is silently dropped.
 
 ## Other rules
+
+### Input
+- An option that's given twice is refused, even with the same value. So is an unknown or repeated field.
 - There are no candidates or personal mandates. An independent is entered as a party.
-- Each round has its own threshold, and either may be 0.
-- A party exactly on a threshold passes it. A party with no votes never wins a seat.
-- A district's quota counts all of its votes, including those for parties below the threshold.
-- A district may have no seats. One with no votes passes its seats to the compensation round.
-- If a district's parties earn more seats than it has, the seats go to those with the most quotas
-  left, and equal claims on the last seats are a tie.
-- Parties with equal figures win together if there's a seat for each. That isn't a tie to decide,
-  and the older module may award those seats in any order.
-- While a district tie is open, compensation seats are awarded only until a party in it has the highest
-  figure. The rest wait too, even those that every decision would give to the same party.
-- The committee's decisions are entered with `--decisions`, and any tie may be left open. A decided
-  seat is an award like any other, so in a district it makes its winner skip a divisor.
-- A decision has to name all of the parties in its round's tie, and one winner for each tied seat. One
-  that doesn't fit refuses the whole count, as does one for a round that has no tie of its own.
-- A decided tie's parties and winners are listed by name, in Unicode's order, so "Oak" comes before
-  "ash" and "Ärni".
-- A tie in compensation can be decided while a district tie is open, if none of its parties is in that.
-- A drawn order decides a tie if it lists at least as many of the tie's parties as there are tied
-  seats. They go to those that come first. Such a tie is a decided tie like any other.
-- A tie that the order can't fill stays open for all of its seats, even one that a listed party is sure
-  of. One decision settles it.
-- A decision goes against the order if one of its losers comes before one of its winners, and then it
-  refuses the whole count. It may choose freely among the parties that the order leaves out.
-- An order that names a party twice, or one that isn't in the election, refuses the whole count, even
-  if there's no tie. Names are spelled exactly as in the election. An empty order is the same as none.
-- If seats remain and no party reaches the threshold, the election is refused with no report, so its
-  ties aren't listed. The older module is still compared with the rounds as far as they go, and a
-  difference is reported in place of the refusal.
-- The older module never reports a tie, so every open tie is a difference. It gives a tied seat to the
-  party whose float is highest, and to the one that's listed first only if their floats are equal too.
-  `near-ties` builds exact ties, so it exits with 1 for almost any rules. Its table tells ties apart
-  from rounding errors.
-- The older module isn't told the decisions or the drawn order. It agrees with a decided tie if it gives
-  the winners those seats, in any order, and goes against it only if it gives such a seat to a party
-  that lost the tie.
-- `compare` stops at the first difference, even if that's a tie, so a later rounding error can go
-  unreported.
-- A comparison lists every decided tie. One that differs also lists every seat that's waiting or can't
-  be filled.
-- If the older module fails on one election, `invent` and `near-ties` stop with no report.
-- `invent` and `near-ties` count the refused elections that have no difference, and fail if that's
-  all of them.
-- A party that a polling station leaves out has no votes there. A party that isn't listed is refused,
-  as are unknown or repeated fields, and names with control characters or with marks that change the
-  direction of text.
+- A party that a polling station leaves out has no votes there. Stations, decisions and the drawn order
+  have to spell each name exactly as the election lists it.
+- Two names count as the same if they differ only in case, white space at either end, the kind or length
+  of a run of white space, how an accent is encoded, or Unicode's default-ignorable characters.
+  Look-alike letters from different alphabets stay different.
+- A name with a control character, or a mark that changes the direction of text, is refused.
 - An election's votes have to add up to less than 2^63, and a number in the rules may have 18 digits,
   or 17 as a percentage.
-- The divisors have to rise. Their power has to equal a fraction whose terms are at most 1000, since
-  an exact comparison raises the votes to those terms.
-- `near-ties` tries both thresholds in a council of any size. It leaves out a boundary that another
-  rule hides, such as a quota or a divisor at which P1 is below the threshold. It may also leave out
-  a threshold or a remainder that's only a few of the `--votes`, or that would take over 1000 parties
-  to try, which means one of about 0.2% or less.
-- `near-ties` doesn't try a district's own quota.
+- The divisors have to rise, and their power has to equal a fraction whose terms are at most 1000.
+
+### The count
+- A threshold may be 0, and a party exactly on one passes it. A party with no votes never wins a seat.
+- A quota from the rules' formula counts all of the district's votes, including those for parties below
+  the threshold, and may be below 1.
+- A district may have no seats. One with no votes passes its seats to compensation.
+- While a district tie is open, compensation seats are awarded only until a party in it has the highest
+  figure. The rest wait too, even those that every decision would give to the same party. A compensation
+  tie among other parties can still be decided.
+- If seats remain and no party reaches the threshold, the election is refused with no report. The older
+  module is still compared with the rounds as far as they go, and a difference is reported in place of
+  the refusal.
+- A decision goes against the drawn order only if one of its losers comes before one of its winners, so
+  it may choose freely among the parties that the order leaves out.
+- Parties on one line are in Unicode's order, so "Oak" comes before "ash" and "Ärni". A decided tie is
+  sorted by name alone, which puts "Oak" before "Oak & Ash". Other lists are sorted with their figures,
+  which puts it after.
+
+### The comparison
+- The older module may award the seats of parties that win together, or of a tie's winners, in any order.
+- It never reports a tie, and isn't told the decisions or the drawn order. It gives a tied seat to the
+  party whose float is highest, and to the one that's listed first only if their floats are equal too.
+  It goes against a decision only if it gives a decided seat to a party that lost that tie.
+- `compare` stops at the first difference, even if that's a tie, so a later rounding error can go
+  unreported. It still lists every decided tie, and every seat that's waiting or can't be filled.
+- While a tie is open, the seats are never said to come out the same. They're said to differ only if the
+  older module gives a party fewer than it has already won.
+- If the older module fails on any election, or gives a wrong total, the command stops with no report.
+  If its process dies during a call, Stet's runtime logs a stack trace first. If it dies between calls,
+  it's started again and the run goes on.
+
+### The searches
+- `invent` and `near-ties` count the refused elections that have no difference, and fail if that's all
+  of them.
+- `near-ties` builds exact ties, so it exits with 1 for almost any rules.
+- In districts of up to 15 seats, it tries each quota at fifty sizes: 2%, 4% and so on to 100% of
+  `--votes`, rounded down, skipping 0. Larger districts, and pairs of divisors, get the full size alone.
+  At each size it takes the one or two largest totals that come closest, and it tries each total once.
+- It tries both thresholds in a council of any size, but never a district's own quota. It leaves out a
+  boundary that another rule hides, such as a quota at which P1 is below the threshold. It may also
+  leave out a threshold or a remainder that's only a few of the `--votes`, or that would take over 1000
+  parties to try, which means one of about 0.2% or less.
 - A near tie is at one boundary. None has two parties level on different numbers of quotas, or divisors
   that are skipped for district seats.
 - A refused election is one side of a near tie only at the compensation threshold, where one vote
-  decides whether anybody qualifies. Anywhere else, both sides have to be allocated.
+  decides whether anybody qualifies.
