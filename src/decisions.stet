@@ -90,10 +90,6 @@ pub proof fn chosen_by_name(round: Round, made: Decision, parties: [Name], party
 
   winners = round.chosen()
   counts_once(winners, party)
-  prove if party < parties.size {
-    made.winners.has(parties[party])
-      == winners.map(winner => parties[winner.party]).has(parties[party])
-  }
 }
 
 // Returns the round with its tie decided, or fails with the Misfit.

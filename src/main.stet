@@ -138,8 +138,6 @@ fn survey_near_ties(rules: Rules, options: NearTieOptions) -> Report {
     invariant survey.has_difference() == any Audit.of returned audit { not audit.agrees() }
 
     for totals in near_tie.elections {
-      invariant survey.has_difference() == any Audit.of returned audit { not audit.agrees() }
-
       survey.add(rules, totals.as_election(), near_tie.boundary.description())
     }
   }

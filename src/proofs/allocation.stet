@@ -20,6 +20,7 @@ proof fn same_choice(round: Round, later: Round, made: Decision, parties: [Name]
   claim round.chosen().count(winner => winner.party == party)
     == later.chosen().count(winner => winner.party == party)
 
+  // In each round, the decision's names alone say who is chosen.
   chosen_by_name(round, made, parties, party)
   chosen_by_name(later, made, parties, party)
 }
@@ -162,10 +163,6 @@ proof fn nothing_is_tied(allocation: Allocation, decisions: Decisions, totals: T
   require allocation.obeys(decisions, totals), waiting_in(allocation) == 0
   claim every round in allocation.districts { round.waiting() is none and not round.is_decided() }
   claim allocation.compensation.waiting() is none and not allocation.compensation.is_decided()
-
-  prove every round in allocation.districts {
-    is_left_to_order(round, decisions.order, totals.parties)
-  }
 }
 
 proof fn nothing_waits(

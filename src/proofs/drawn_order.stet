@@ -39,9 +39,6 @@ proof fn can_still_decide(
   if later.unearned() is some(tie) {
     winners = round.chosen()
     listed = tie.leaders.filter(leader => is_listed(leader.party, longer, parties))
-    prove every winner in winners {
-      round.is_last_leader(winner.party) and is_listed(winner.party, longer, parties)
-    }
 
     prove every winner in winners { has_party(listed, winner.party) }
     pigeonhole(winners, winner => winner.party, listed.map(leader => leader.party))
