@@ -67,10 +67,7 @@ test "a district's quota that's written as a share is refused, with its place" w
   with_tool(() => {
     command = each("allocate", "compare")
     for share in [`"14%"`, "0.14", `"1/7"`, `"100%"`, `"28900%"`, "0"] {
-      write_file(
-        "bad",
-        text_of("lost-seat.json").replace(`"stations"`, `"quota": ` + share + `, "stations"`),
-      )
+      write_file("bad", text_of("own-quota.json").replace("128.8", share))
       expect run_command("{command} estonia.json bad") == refusal(
         `bad: "districts[0].quota": must be a number of votes, not a share or a percentage: `
           + `1 or more, such as 128.8 or "2024/7", of at most 18 digits`
